@@ -1,0 +1,62 @@
+// The packhouse's size grades, and what an apple is worth in them.
+import json { Json }
+
+pub type Grams = Decimal(3)
+pub type Dollars = Decimal(2)
+pub type AppleWeight = Grams where 0 <= it <= 10_000
+pub type Price = Dollars where 0 <= it <= 1_000_000
+
+// A grade takes every apple from its own weight up to the next grade's.
+pub data Grade { name: Text, from_grams: AppleWeight, price_per_tray: Price }
+
+pub Grade is Json
+
+// Milligrams of fruit times cents a tray. All trays weigh the same, so this is in proportion to
+// money, and crops can be compared with no rounding.
+pub type Worth = i128
+
+pub type Grades { pub readonly ascending: List<Grade> }
+  claim every i in 0..@ascending.size {
+    every j in 0..i { @ascending[j].from_grams < @ascending[i].from_grams }
+  }
+
+pub data SameWeight { first: Text, second: Text }
+
+// The grades may be in any order, but two can't start at the same weight.
+pub fn Grades.new(listed: [Grade]) -> Grades {
+  claim if succeeds { is_permutation(result.ascending, listed) }
+
+  ascending = listed.sorted_by(grade => grade.from_grams)
+  for at in 1..ascending.size {
+    if ascending[at - 1].from_grams >= ascending[at].from_grams {
+      fail SameWeight { first: ascending[at - 1].name, second: ascending[at].name }
+    }
+  }
+
+  Grades { ascending }
+}
+
+// Returns the position of an apple's grade, or none if it's undersized.
+pub fn Grades.find(self, weight: AppleWeight) -> Size? {
+  claim (result is none) == every grade in @ascending { weight < grade.from_grams }
+  claim if result is some(at) {
+    at < @ascending.size
+      and @ascending[at].from_grams <= weight
+      and every larger in at + 1..@ascending.size { weight < @ascending[larger].from_grams }
+  }
+
+  @ascending.find_last_where(grade => grade.from_grams <= weight)
+}
+
+pub fn Grades.worth(self, weight: AppleWeight) -> Worth {
+  // An apple below the smallest grade is worth nothing.
+  claim if every grade in @ascending { weight < grade.from_grams } { result == 0 }
+
+  // Any other is paid by weight, at the price of the largest grade that it reaches.
+  claim if @find(weight) is some(at) {
+    result == weight.units * @ascending[at].price_per_tray.units
+  }
+
+  at = @find(weight) else return 0
+  weight.units * @ascending[at].price_per_tray.units
+}
