@@ -1,0 +1,134 @@
+// The manager's description of a sample tree, and how it's read and checked. The ranges here are
+// far beyond any real tree. They catch slips of unit, and keep the arithmetic finite.
+import json { Json }
+import scan
+import unicode
+import ./grades { AppleWeight, Grade, Grades }
+
+pub type Kilograms = Decimal(3)
+pub type Load = Kilograms where 0 <= it <= 1_000_000
+pub type TrayWeight = Kilograms where 0.1 <= it <= 1_000_000
+pub type ClusterSize = Int where 1 <= it <= 1_000
+pub type MaxPerCluster = Int where it >= 0
+
+type Days = Int where 1 <= it <= 365
+type Amount = F64 where 0.0 <= it <= 10_000.0, "must be 0 to 10000"
+type PositiveAmount = F64 where 0.001 <= it <= 10_000.0, "must be 0.001 to 10000"
+type Fraction = F64 where 0.0 <= it <= 1.0, "must be 0 to 1"
+type PositiveFraction = F64 where 0.001 <= it <= 1.0, "must be 0.001 to 1"
+
+// README.md says what each figure means.
+pub data Growth {
+  days_to_harvest: Days,
+  fruitlet_grams: AppleWeight,
+  full_size_grams: AppleWeight,
+  leaf_sugar_grams_per_m2_day: Amount,
+  sugar_fraction: PositiveFraction = 0.15,
+  half_saturation: PositiveFraction = 0.1,
+  cluster_crowding: Fraction = 0.08,
+  wood_conductance: PositiveAmount = 10.0,
+} where fruitlet_grams <= full_size_grams, "fruitlet_grams is above full_size_grams"
+
+pub data Branch {
+  name: Text,
+  grows_from: Text? = none,
+  length_m: Amount,
+  diameter_mm: PositiveAmount,
+  leaf_m2: Amount,
+  sunlight: Fraction = 1.0,
+  max_load_kg: Load,  // This has no default, so that a limb is never unlimited by an oversight.
+  clusters: List<ClusterSize> = [],
+}
+
+pub data Description {
+  name: Text,
+  max_per_cluster: MaxPerCluster,
+  tray_kg: TrayWeight = 18,
+  growth: Growth,
+  grades: List<Grade>,
+  branches: List<Branch>,
+}
+
+pub Description is Json
+
+// A description that has been checked. The first branch is the trunk, which is its own parent.
+pub type Tree {
+  pub readonly name: Text,
+  pub readonly max_per_cluster: MaxPerCluster,
+  pub readonly tray_kg: TrayWeight,
+  pub readonly growth: Growth,
+  pub readonly grades: Grades,
+  pub readonly branches: List<Branch>,
+  pub readonly parents: List<Size>,
+}
+  claim @parents.size == @branches.size >= 1
+  claim every at in 1..@parents.size { @parents[at] < at }
+
+pub data Invalid { message: Text }
+
+pub fn parse(text: Str) -> Tree {
+  Tree(json.decode_strict<Description>(text) catch e { fail Invalid { message: locate(e, text) } })
+}
+
+// Adds the line number to a JSON error, unless its message has one already.
+fn locate(problem: json.Error, text: Str) -> Text {
+  message = "{problem}"
+  offset = problem.offset else return message
+  line = "line {scan.position(text, offset).line}"
+  if message.contains(line) { message } else { "{line}: {message}" }
+}
+
+pub fn Tree.new(description: Description) -> Tree {
+  if description.grades.is_empty() { fail Invalid { message: "there are no grades" } }
+  if description.branches.is_empty() { fail Invalid { message: "there are no branches" } }
+
+  ordered = Grades(description.grades) catch e {
+    fail Invalid { message: "grades \"{e.first}\" and \"{e.second}\" start at the same weight" }
+  }
+
+  Tree {
+    name: description.name,
+    max_per_cluster: description.max_per_cluster,
+    tray_kg: description.tray_kg,
+    growth: description.growth,
+    grades: ordered,
+    branches: description.branches,
+    parents: find_parents(description.branches),
+  }
+}
+
+// A branch can only grow from one that's listed before it, which rules out loops.
+fn find_parents(branches: [Branch]) -> List<Size> {
+  claim if succeeds {
+    result.size == branches.size and every at in 1..result.size { result[at] < at }
+  }
+
+  var positions = Map<Text, Size>(), parents = List<Size>()
+  for at, branch in branches {
+    key = unicode.name_key(branch.name)
+    if key.is_empty() {
+      fail Invalid { message: "branch number {at + 1} has a blank name" }
+    }
+
+    if positions.has(key) { fail invalid(branch, "is listed twice") }
+
+    if branch.grows_from is some(parent) {
+      parents.push(
+        positions.get(unicode.name_key(parent))
+          else fail invalid(branch, "grows from \"{parent}\", which isn't listed before it")
+      )
+    } else if at == 0 {
+      parents.push(0)
+    } else {
+      fail invalid(branch, "needs a grows_from, as only the first branch is the trunk")
+    }
+
+    positions[key] = at
+  }
+
+  parents
+}
+
+fn invalid(branch: Branch, problem: Str) -> Invalid {
+  Invalid { message: "branch \"{branch.name}\" {problem}" }
+}

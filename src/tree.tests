@@ -1,0 +1,68 @@
+const text = `
+  {
+    "name": "Test", "max_per_cluster": 2,
+    "growth": {"days_to_harvest": 100, "fruitlet_grams": 10, "full_size_grams": 250,
+      "leaf_sugar_grams_per_m2_day": 6},
+    "grades": [{"name": "120s", "from_grams": 140, "price_per_tray": 25.50}],
+    "branches": [
+      {"name": "trunk", "length_m": 1, "diameter_mm": 60, "leaf_m2": 0, "max_load_kg": 50},
+      {"name": "north", "grows_from": "trunk", "length_m": 1, "diameter_mm": 20, "leaf_m2": 0.5,
+        "max_load_kg": 4.5, "clusters": [5, 3]},
+      {"name": "tip", "grows_from": "North ", "length_m": 0.3, "diameter_mm": 8, "leaf_m2": 0.1,
+        "sunlight": 0.7, "max_load_kg": 1, "clusters": [4]}
+    ]
+  }
+  `
+
+// Returns the complaint about the description, once a part of it has been replaced.
+fn complaint(part: Str, replacement: Str) -> Text {
+  _ = parse(text.replace(part, replacement)) catch e { return e.message }
+  "none"
+}
+
+test "a description is read, with its defaults" {
+  tree = parse(text)
+  expect tree.parents == [0, 0, 1]
+  expect tree.tray_kg == 18 and tree.growth.sugar_fraction == 0.15
+  expect tree.branches[1].clusters == [5, 3] and tree.branches[1].max_load_kg == 4.5
+  expect tree.branches[1].sunlight == 1.0 and tree.branches[2].sunlight == 0.7
+  expect tree.grades.ascending[0].price_per_tray == 25.50
+}
+
+test "the branches have to form one tree" {
+  expect complaint(`"North "`, `"south"`)
+    == `branch "tip" grows from "south", which isn't listed before it`
+  expect complaint(`"North "`, `"tip"`)
+    == `branch "tip" grows from "tip", which isn't listed before it`
+  expect complaint(`"name": "trunk",`, `"name": "trunk", "grows_from": "tip",`)
+    == `branch "trunk" grows from "tip", which isn't listed before it`
+  expect complaint(`"grows_from": "trunk",`, "")
+    == `branch "north" needs a grows_from, as only the first branch is the trunk`
+  expect complaint(`"tip"`, `"NORTH"`) == `branch "NORTH" is listed twice`
+  expect complaint(`"tip"`, `" "`) == "branch number 3 has a blank name"
+}
+
+test "there have to be branches, and grades that can be told apart" {
+  grade = `{"name": "120s", "from_grams": 140, "price_per_tray": 25.50}`
+  expect complaint(grade, "") == "there are no grades"
+  expect complaint(grade, "{grade}, {grade.replace("120s", "110s")}")
+    == `grades "120s" and "110s" start at the same weight`
+  expect Tree(Description { ..json.decode<Description>(text), branches: [] }) fails Invalid {
+    message: "there are no branches",
+  }
+}
+
+test "a wrong, missing or misspelled figure is refused, with its line" {
+  expect complaint("0.7", "70") == `line 11: "branches[2].sunlight": must be 0 to 1`
+  expect complaint("[5, 3]", "[5, -3]") == `line 9: "branches[1].clusters[1]": must be 1 to 1000`
+  expect complaint("0.5", `"NaN"`) == `line 8: "branches[1].leaf_m2": must be 0 to 10000`
+  expect complaint(`"diameter_mm": 8`, `"diameter_mm": 0`)
+    == `line 10: "branches[2].diameter_mm": must be 0.001 to 10000`
+  expect complaint(`, "max_load_kg": 50`, "") == `line 7: "branches[0].max_load_kg": is needed`
+  expect complaint("sunlight", "sunlite")
+    == `"branches[2]": line 11: the name at column 7 isn't allowed here`
+  expect complaint("250", "5") == `line 3: "growth": fruitlet_grams is above full_size_grams`
+  expect complaint("4.5", "4.5555")
+    == `line 9: "branches[1].max_load_kg": must have at most 3 digits after the point`
+  expect complaint("[4]", "[4") == "must be JSON, but has a syntax error at line 11, column 56"
+}
