@@ -1,0 +1,202 @@
+// Predicts the harvest, given how many apples each branch keeps.
+import math { pi }
+import ./grades { AppleWeight, Grades, Grams, Worth }
+import ./sugar
+import ./thinning { Kept }
+import ./tree { ClusterSize, Growth, Tree }
+
+// The apples on one cluster all reach the same weight.
+pub data Cluster { kept: Kept, apple: AppleWeight }
+
+pub data BranchCrop { kept: Int, pulled: Int, clusters: List<Cluster> }
+
+pub type Crop {
+  pub readonly branches: List<BranchCrop>,
+  pub readonly loads: List<Grams>,  // the fruit on each branch and on all that grows from it
+  pub readonly worth: Worth,
+}
+
+// Everything that's proved of a predicted crop.
+pub spec fn is_crop_of(tree: Tree, crop: Crop) -> Bool {
+  crop.branches.size == tree.branches.size
+    and (every at, branch in crop.branches {
+      is_thinning_of(tree.branches[at].clusters, tree.max_per_cluster, branch)
+    })
+    and are_loads_of(tree, crop.branches, crop.loads)
+    and crop.worth == crop.branches.sum(branch => exact_worth(tree.grades, branch))
+}
+
+pub spec fn is_thinning_of(start: [ClusterSize], limit: Int, branch: BranchCrop) -> Bool {
+  branch.kept + branch.pulled == start.sum()
+    and branch.pulled >= 0
+    and branch.kept == branch.clusters.sum(cluster => cluster.kept)
+    and branch.clusters.size == start.size
+    and every at, cluster in branch.clusters { cluster.kept <= limit and cluster.kept <= start[at] }
+}
+
+// A limb's load is its own fruit, plus the loads of the branches that grow from it.
+pub spec fn are_loads_of(tree: Tree, branches: [BranchCrop], loads: [Grams]) -> Bool {
+  loads.size == branches.size == tree.parents.size and every limb in 0..loads.size {
+    loads[limb].units == milligrams(branches[limb]) + carried(tree.parents, loads, limb, 1)
+  }
+}
+
+// The loads of the branches that grow from a limb, leaving out those before position `first`.
+pub spec fn carried(parents: [Size], loads: [Grams], limb: Int, first: Int) -> Int {
+  range_list(first, loads.size).sum(at => {
+    if parents.get(at) == limb and loads.get(at) is some(load) { load.units } else { 0 }
+  })
+}
+
+pub spec fn milligrams(branch: BranchCrop) -> Int {
+  branch.clusters.sum(cluster => cluster.kept * cluster.apple.units)
+}
+
+pub spec fn exact_worth(prices: Grades, branch: BranchCrop) -> Int {
+  branch.clusters.sum(cluster => cluster.kept * prices.worth(cluster.apple))
+}
+
+// Returns the most apples that the grower's maximum lets a branch keep.
+pub fn capacity(tree: Tree, at: Size) -> Int {
+  thinning.capacity(tree.branches[at].clusters, tree.max_per_cluster)
+}
+
+// Returns the crop if the only thinning is to the grower's maximum.
+pub fn Crop.fullest(tree: Tree) -> Crop {
+  claim is_crop_of(tree, result)
+
+  ripen(tree, List.filled_by(tree.branches.size, at => thin(tree, at, capacity(tree, at))))
+}
+
+// Returns the crop if the branch at `at` keeps `keep` apples, and the others keep what they do now.
+pub fn Crop.keeping(self, tree: Tree, at: Size, keep: Int) -> Crop {
+  proved require is_crop_of(tree, self)
+  claim is_crop_of(tree, result)
+  claim every other, branch in result.branches {
+    branch.kept == if other == at { keep } else { @branches[other].kept }
+  }
+
+  var branches = copy @branches
+  branches[at] = thin(tree, at, keep)
+  ripen(tree, branches)
+}
+
+// Returns a branch as it is on the day that it's thinned.
+fn thin(tree: Tree, at: Size, keep: Int) -> BranchCrop {
+  claim is_thinning_of(tree.branches[at].clusters, tree.max_per_cluster, result)
+  claim result.kept == keep
+
+  start = tree.branches[at].clusters
+  spread = thinning.spread(start, tree.max_per_cluster, keep)
+  BranchCrop {
+    kept: keep,
+    pulled: start.sum() - keep,
+    clusters: spread.map(kept => Cluster { kept, apple: tree.growth.fruitlet_grams }),
+  }
+}
+
+// Grows the apples to their weights at harvest.
+fn ripen(tree: Tree, take branches: List<BranchCrop>) -> Crop {
+  proved require branches.size == tree.branches.size and every at, branch in branches {
+    is_thinning_of(tree.branches[at].clusters, tree.max_per_cluster, branch)
+  }
+
+  claim is_crop_of(tree, result)
+  claim every at, branch in result.branches { branch.kept == (old branches)[at].kept }
+
+  growth = tree.growth
+  pools = List.filled_by(branches.size, at => pool(tree, at, branches[at].clusters))
+  levels = sugar.steady_levels(pools, growth.half_saturation)
+  for at, level in levels {
+    branches[at].grow(growth, sugar.growth_rate(level, growth.half_saturation))
+  }
+
+  loads = limb_loads(tree, branches)
+  worth = branches.sum(branch => branch.worth(tree.grades))
+  Crop { branches, loads, worth }
+}
+
+fn pool(tree: Tree, at: Size, clusters: [Cluster]) -> sugar.Pool {
+  growth = tree.growth
+  branch = tree.branches[at]
+  radius_cm = branch.diameter_mm / 20.0
+  full_gain_grams = F64(growth.full_size_grams - growth.fruitlet_grams)
+  sugar_per_single = full_gain_grams * growth.sugar_fraction / F64(growth.days_to_harvest)
+  sugar.Pool {
+    parent: tree.parents[at],
+    resistance: branch.length_m / (growth.wood_conductance * pi * radius_cm * radius_cm),
+    supply: branch.leaf_m2 * branch.sunlight * growth.leaf_sugar_grams_per_m2_day,
+    demand: sugar_per_single * clusters.sum(cluster => F64(cluster.kept) * vigor(growth, cluster)),
+  }
+}
+
+// Returns how much each apple of a cluster grows, compared with one that's alone on its spur.
+fn vigor(growth: Growth, cluster: Cluster) -> F64 {
+  if cluster.kept == 0 { return 0.0 }
+  1.0 / (1.0 + growth.cluster_crowding * F64(cluster.kept - 1))
+}
+
+// Sets each apple's weight at harvest, to the nearest milligram.
+fn BranchCrop.grow(edit self, growth: Growth, rate: F64) {
+  claim @kept == old @kept and @pulled == old @pulled
+  claim @clusters.map(cluster => cluster.kept) == (old @clusters).map(cluster => cluster.kept)
+
+  fruitlet = growth.fruitlet_grams.units
+  full_gain = growth.full_size_grams.units - fruitlet
+  for edit cluster in @clusters {
+    gain = (F64(full_gain) * rate * vigor(growth, cluster)).round().to_int(0, full_gain)
+      else panic("a growth rate is from 0 to 1")
+    cluster.apple = Grams.units(fruitlet + gain)
+  }
+}
+
+// Returns the weight of the branch's own fruit.
+pub fn BranchCrop.weight(self) -> Grams {
+  claim result.units == milligrams(self)
+
+  Grams.units(@clusters.sum(cluster => cluster.kept * cluster.apple.units))
+}
+
+fn BranchCrop.worth(self, prices: Grades) -> Worth {
+  claim result == exact_worth(prices, self)
+
+  @clusters.sum(cluster => cluster.kept * prices.worth(cluster.apple))
+}
+
+fn limb_loads(tree: Tree, branches: [BranchCrop]) -> List<Grams> {
+  require branches.size == tree.branches.size
+  claim are_loads_of(tree, branches, result)
+
+  var loads = branches.map(branch => branch.weight())
+  for at in reverse 1..loads.size {
+    invariant loads.size == branches.size
+    invariant every limb in 0..loads.size {
+      loads[limb].units == milligrams(branches[limb]) + carried(tree.parents, loads, limb, at)
+    }
+
+    spec before = loads
+    loads[tree.parents[at]] += loads[at]
+    prove every limb in 0..loads.size {
+      carried(tree.parents, loads, limb, at)
+        == carried(tree.parents, before, limb, at + 1)
+          + if tree.parents[at] == limb { before[at].units } else { 0 }
+    } by {
+      carry_one_more(tree.parents, before, loads, limb, at)
+    }
+  }
+
+  loads
+}
+
+// Only the loads from `at` on matter to `carried`, and the branch at `at` adds to just its
+// parent's.
+proof fn carry_one_more(parents: [Size], before: [Grams], after: [Grams], limb: Int, at: Int) {
+  require 0 <= at < before.size, before.size == after.size == parents.size
+  require every later in at..before.size { after[later] == before[later] }
+  claim carried(parents, after, limb, at)
+    == carried(parents, before, limb, at + 1)
+      + if parents[at] == limb { before[at].units } else { 0 }
+
+  prove carried(parents, after, limb, at) == carried(parents, before, limb, at)
+  prove range_list(at, before.size) == [at] + range_list(at + 1, before.size)
+}
