@@ -157,6 +157,11 @@ pub fn BranchCrop.weight(self) -> Grams {
   Grams.units(@clusters.sum(cluster => cluster.kept * cluster.apple.units))
 }
 
+pub fn BranchCrop.smallest_apple(self) -> Grams? {
+  fullest = try @clusters.max_by(cluster => cluster.kept)
+  if fullest.kept == 0 { none } else { fullest.apple }
+}
+
 fn BranchCrop.worth(self, prices: Grades) -> Worth {
   claim result == exact_worth(prices, self)
 

@@ -1,0 +1,58 @@
+// Keeps each limb within the weight that it can bear.
+import ./crop { Crop, is_crop_of }
+import ./grades { Grams }
+import ./tree { Tree }
+
+// Both weights have three decimal places, so a load's units are milligrams and a limit's are grams.
+pub spec fn is_borne(tree: Tree, crop: Crop) -> Bool {
+  is_crop_of(tree, crop) and every limb, load in crop.loads {
+    load.units <= tree.branches[limb].max_load_kg.units * 1_000
+  }
+}
+
+// Pulls the smallest apples off overloaded limbs until none is overloaded. Each one that's pulled
+// makes the rest heavier, all over the tree, so every limb is weighed again each time.
+pub fn lighten(tree: Tree, take start: Crop) -> Crop {
+  proved require is_crop_of(tree, start)
+  claim is_borne(tree, result)
+
+  // A crop that the tree can bear is left alone.
+  claim if is_borne(tree, old start) { result == old start }
+
+  var current = start
+  while outermost_overloaded(tree, current) is some(limb) {
+    invariant is_crop_of(tree, current)
+
+    current = pull_smallest(tree, current, limb) else panic("an overloaded limb has fruit")
+  }
+
+  current
+}
+
+// Outer limbs go first, since lightening one also lightens those that carry it.
+fn outermost_overloaded(tree: Tree, current: Crop) -> Size? {
+  for limb, load in reverse current.loads {
+    if load > Grams(tree.branches[limb].max_load_kg.units) { return limb }
+  }
+
+  none
+}
+
+// Returns the crop without the smallest apple on a limb or on what grows from it, or none if the
+// limb is bare. Limb 0 is the whole tree.
+pub fn pull_smallest(tree: Tree, current: Crop, limb: Size) -> Crop? {
+  proved require is_crop_of(tree, current)
+  claim if result is some(next) { is_crop_of(tree, next) }
+
+  var is_on_limb = List.filled(tree.branches.size, false), smallest: (Grams, Size)? = none
+  for at in limb..tree.branches.size {
+    is_on_limb[at] = at == limb or is_on_limb[tree.parents[at]]
+    if not is_on_limb[at] { continue }
+    apple = current.branches[at].smallest_apple() else continue
+    if smallest is some((lightest, _)) and lightest <= apple { continue }
+    smallest = (apple, at)
+  }
+
+  (_, at) = try smallest
+  current.keeping(tree, at, current.branches[at].kept - 1)
+}
