@@ -28,7 +28,7 @@ fn main() -> u8 {
 
   text = input.utf8() else return report_error(1, "the description isn't UTF-8 text")
   sample = tree.parse(text) catch e { return report_error(1, e.message) }
-  output = report.write(sample, plan.choose(sample))
+  output = report.write(sample, plan.choose(sample), plan.least_thinned(sample))
   io.with_stdout(add => add(output)) catch e {
     return report_error(3, "the output is incomplete: {e}")
   }

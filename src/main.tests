@@ -51,7 +51,8 @@ test "a damaged description is refused or planned, and never panics" (
   index = Int(position) % input.size
   if new_byte is some(byte) { input[index] = byte } else { input.truncate(index) }
   sample = tree.parse(input.utf8_lossy()) catch _ { return }
-  expect report.write(sample, plan.least_thinned(sample)).contains("Whole tree")
+  least = plan.least_thinned(sample)
+  expect report.write(sample, least, least).contains("Whole tree")
 }
 
 test "a reader that goes away ends the tool with 141" with scenarios {

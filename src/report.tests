@@ -1,0 +1,44 @@
+import ./orchard { branch, describe }
+import ./tree { Branch }
+
+fn unthinned(branches: [Branch]) -> Text {
+  tree = Tree(describe(branches))
+  full = Crop.fullest(tree)
+  write(tree, full, full)
+}
+
+// With sugar to spare, the 2 singles are 259.999 g and the 8 doubles are 241.48 g, which is 2.452
+// kg at $2 a kilogram. The shaded branch's wood is too thin to feed it.
+test "a report that was worked out by hand" {
+  starved = Branch { ..branch("shaded", "trunk", 0.0, [3], 0.5), diameter_mm: 0.001 }
+  expect unthinned([branch("trunk", none, 10_000.0, [1, 1, 5, 2, 2, 4], 9), starved]) == """
+    Thinning plan: Test
+
+    Branch      Apples  Keep  Pull  What to do
+    trunk           15    10     5  Thin every cluster to 2.
+    shaded           3     2     1  Thin every cluster to 2.
+    Whole tree      18    12     6
+
+    Expected at harvest
+
+    Branch    Size (g)  Grade       Load (kg)  Limit (kg)
+    trunk   241 to 259  large            2.47        9.00
+    shaded          10  undersized       0.02        0.50
+
+    Grade       Apples  Weight (kg)  Trays  Value
+    large           10         2.45   0.14  $4.90
+    medium           0         0.00   0.00  $0.00
+    small            0         0.00   0.00  $0.00
+    undersized       2         0.02   0.00  $0.00
+    Whole tree      12         2.47   0.14  $4.90
+
+    Thinned only to the cluster maximum and the limbs' limits, it would be worth $4.90.
+
+    """
+}
+
+test "undersized fruit fills no trays, and a worthless crop is pointed out" {
+  text = unthinned([branch("trunk", none, 0.0, List.filled(100, 2))])
+  expect text.contains("Whole tree     200         2.00   0.00  $0.00\n")
+  expect text.ends_with("No thinning was found that makes this crop worth anything.\n")
+}
