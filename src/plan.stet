@@ -1,5 +1,5 @@
 // Chooses which apples to remove.
-import ./crop { Crop }
+import ./crop { Crop, is_crop_of }
 import ./limbs { is_borne }
 import ./tree { Tree }
 
@@ -10,9 +10,47 @@ pub fn least_thinned(tree: Tree) -> Crop {
   limbs.lighten(tree, Crop.fullest(tree))
 }
 
+pub fn choose(tree: Tree) -> Crop {
+  claim is_borne(tree, result)
+  claim result.worth >= least_thinned(tree).worth
+
+  // No other count on any one branch would be worth more, if the tree could bear it.
+  claim every at in 0..tree.branches.size {
+    every keep in 0..=crop.capacity(tree, at) {
+      if is_borne(tree, result.keeping(tree, at, keep)) {
+        result.keeping(tree, at, keep).worth <= result.worth
+      }
+    }
+  }
+
+  var best = best_on_the_way_down(tree)
+  loop {
+    invariant is_borne(tree, best) and best.worth >= least_thinned(tree).worth
+
+    before = best.worth
+    spec start = best
+    for at in 0..tree.branches.size {
+      invariant is_borne(tree, best) and (best.worth > before or best == start)
+      invariant if best.worth == before {
+        every done in 0..at {
+          every keep in 0..=crop.capacity(tree, done) {
+            if is_borne(tree, start.keeping(tree, done, keep)) {
+              start.keeping(tree, done, keep).worth <= before
+            }
+          }
+        }
+      }
+
+      best = best_for_branch(tree, best, at)
+    }
+
+    if best.worth == before { return best }
+  }
+}
+
 // Prices jump from grade to grade, so a crop's value can stay flat or dip before it rises again.
 // So this pulls the smallest apple until the tree is bare, and returns the best crop on the way.
-pub fn choose(tree: Tree) -> Crop {
+fn best_on_the_way_down(tree: Tree) -> Crop {
   claim is_borne(tree, result)
   claim result.worth >= least_thinned(tree).worth
 
@@ -20,6 +58,34 @@ pub fn choose(tree: Tree) -> Crop {
   while limbs.pull_smallest(tree, current, 0) is some(next) {
     current = limbs.lighten(tree, next)
     if current.worth > best.worth { best = current }
+  }
+
+  best
+}
+
+// Tries every count on one branch, and lightens whichever limbs that overloads. The fullest goes
+// first, so that a tie goes to the count that's less work.
+fn best_for_branch(tree: Tree, start: Crop, at: Size) -> Crop {
+  proved require is_borne(tree, start) and at < tree.branches.size
+  claim is_borne(tree, result)
+  claim result.worth > start.worth or result == start
+  claim every keep in 0..=crop.capacity(tree, at) {
+    if is_borne(tree, start.keeping(tree, at, keep)) {
+      start.keeping(tree, at, keep).worth <= result.worth
+    }
+  }
+
+  var best = copy start
+  for keep in reverse 0..crop.capacity(tree, at) + 1 {
+    invariant is_borne(tree, best) and (best.worth > start.worth or best == start)
+    invariant every tried in keep..=crop.capacity(tree, at) {
+      if is_borne(tree, start.keeping(tree, at, tried)) {
+        start.keeping(tree, at, tried).worth <= best.worth
+      }
+    }
+
+    candidate = limbs.lighten(tree, start.keeping(tree, at, keep))
+    if candidate.worth > best.worth { best = candidate }
   }
 
   best

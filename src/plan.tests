@@ -1,4 +1,4 @@
-import ./orchard { branch, describe }
+import ./orchard { DrawnTree, branch, describe }
 import ./tree { Branch, Description }
 
 fn kept(branches: [Branch]) -> List<Int> {
@@ -27,4 +27,35 @@ test "a tree may have no fruit, or be allowed none" {
   expect kept([branch("trunk", none, 1.0, [])]) == [0]
   young = Description { ..describe([branch("trunk", none, 1.0, [5, 3])]), max_per_cluster: 0 }
   expect choose(Tree(young)).branches[0].pulled == 8
+}
+
+test "a branch that's cut off from the rest settles for the grade that it can reach" {
+  // The way down strips the starved branch while it's still thinning the trunk for larger apples.
+  starved = Branch { ..branch("starved", "trunk", 0.085, [2, 2, 2]), diameter_mm: 0.001 }
+  tree = Tree(describe([branch("trunk", none, 1.2, List.filled(20, 3)), starved]))
+  expect choose(tree).worth > best_on_the_way_down(tree).worth
+  expect choose(tree).worth == best_of_all(tree, Crop.fullest(tree), 0)
+}
+
+test "any tree gets a plan, which is never above the best of all" (drawn: DrawnTree) {
+  tree = DrawnTree { ..drawn, others: [drawn.others[0], drawn.others[1], none, none, none] }.tree()
+  expect choose(tree).worth <= best_of_all(tree, Crop.fullest(tree), 0)
+}
+
+// Tries every count on every branch from `at` on.
+fn best_of_all(tree: Tree, given: Crop, at: Size) -> i128 {
+  if at == tree.branches.size {
+    for limb, load in given.loads {
+      if load.units > tree.branches[limb].max_load_kg.units * 1_000 { return 0 }
+    }
+
+    return given.worth
+  }
+
+  var best = i128(0)
+  for keep in 0..=crop.capacity(tree, at) {
+    best = max(best, best_of_all(tree, given.keeping(tree, at, keep), at + 1))
+  }
+
+  best
 }
