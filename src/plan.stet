@@ -1,7 +1,12 @@
 // Chooses which apples to remove.
+import random
 import ./crop { Crop, is_crop_of }
 import ./limbs { is_borne }
 import ./tree { Tree }
+
+const trials_per_apple = 500
+const max_trials = 20_000
+const max_reach = 6  // the most apples that one change puts back or pulls
 
 // Returns the crop if apples are only pulled for the cluster maximum and the limbs' strength.
 pub fn least_thinned(tree: Tree) -> Crop {
@@ -23,7 +28,7 @@ pub fn choose(tree: Tree) -> Crop {
     }
   }
 
-  var best = best_on_the_way_down(tree)
+  var best = rearrange(tree, best_on_the_way_down(tree))
   loop {
     invariant is_borne(tree, best) and best.worth >= least_thinned(tree).worth
 
@@ -58,6 +63,41 @@ fn best_on_the_way_down(tree: Tree) -> Crop {
   while limbs.pull_smallest(tree, current, 0) is some(next) {
     current = limbs.lighten(tree, next)
     if current.worth > best.worth { best = current }
+  }
+
+  best
+}
+
+// Under a limb's limit, a better plan often needs several branches to change at once. So this
+// wanders among nearby plans, and may fall behind the best so far by a slack that shrinks from one
+// apple's worth to nothing. Its seed is fixed, so that a tree always gets the same plan.
+fn rearrange(tree: Tree, start: Crop) -> Crop {
+  proved require is_borne(tree, start)
+  claim is_borne(tree, result) and result.worth >= start.worth
+
+  var fruiting = List<Size>()
+  for at in 0..tree.branches.size {
+    if crop.capacity(tree, at) > 0 { fruiting.push(at) }
+  }
+
+  if fruiting.size < 2 { return start }
+
+  trials = min(trials_per_apple * fruiting.sum(at => crop.capacity(tree, at)), max_trials)
+  apple_worth = start.worth / max(start.branches.sum(branch => branch.kept), 1)
+  var rng = random.new(0), current = copy start, best = copy start
+  for left in reverse 0..trials {
+    var candidate = copy current
+    for _ in 0..rng.between(1, 3) {
+      at = fruiting[rng.below(fruiting.size)]
+      kept = candidate.branches[at].kept
+      reach = rng.between(1, max_reach)
+      keep = rng.between(max(kept - reach, 0), min(kept + reach, crop.capacity(tree, at)))
+      if keep != kept { candidate = candidate.keeping(tree, at, keep) }
+    }
+
+    candidate = limbs.lighten(tree, candidate)
+    if candidate.worth > best.worth { best = candidate }
+    if candidate.worth >= best.worth - apple_worth * left / trials { current = candidate }
   }
 
   best

@@ -1,3 +1,4 @@
+import random
 import ./orchard { DrawnTree, branch, describe }
 import ./tree { Branch, Description }
 
@@ -40,6 +41,28 @@ test "a branch that's cut off from the rest settles for the grade that it can re
 test "any tree gets a plan, which is never above the best of all" (drawn: DrawnTree) {
   tree = DrawnTree { ..drawn, others: [drawn.others[0], drawn.others[1], none, none, none] }.tree()
   expect choose(tree).worth <= best_of_all(tree, Crop.fullest(tree), 0)
+}
+
+// The search doesn't promise the very best plan, so this holds it to what it reaches today.
+test "on 100 small trees, the plans come close to the best of all" {
+  var rng = random.new(1), total_shortfall = 0.0
+  for _ in 0..100 {
+    var branches: List<Branch> = [branch("0", none, 0.0, [])]
+    for at in 1..=4 {
+      clusters = List.filled_by(rng.between(2, 5), _ => tree.ClusterSize(rng.between(1, 5)))
+      leaf_m2 = F64(clusters.size) * (0.02 + 0.06 * rng.float())
+      limit = tree.Kilograms.units(rng.between(300, 3_000))
+      made = branch("{at}", "{rng.below(at)}", leaf_m2, clusters, limit)
+      branches.push(Branch { ..made, diameter_mm: F64(rng.between(6, 20)) })
+    }
+
+    sample = Tree(describe(branches))
+    shortfall = 1.0 - F64(choose(sample).worth) / F64(best_of_all(sample, Crop.fullest(sample), 0))
+    expect 0.0 <= shortfall < 0.03
+    total_shortfall += shortfall
+  }
+
+  expect total_shortfall / 100.0 < 0.003
 }
 
 // Tries every count on every branch from `at` on.
