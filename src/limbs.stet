@@ -29,6 +29,13 @@ pub fn lighten(tree: Tree, take start: Crop) -> Crop {
   current
 }
 
+pub fn can_bear(tree: Tree, current: Crop) -> Bool {
+  proved require is_crop_of(tree, current)
+  claim result == is_borne(tree, current)
+
+  outermost_overloaded(tree, current) is none
+}
+
 // Outer limbs go first, since lightening one also lightens those that carry it.
 fn outermost_overloaded(tree: Tree, current: Crop) -> Size? {
   for limb, load in reverse current.loads {

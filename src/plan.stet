@@ -124,7 +124,12 @@ fn best_for_branch(tree: Tree, start: Crop, at: Size) -> Crop {
       }
     }
 
-    candidate = limbs.lighten(tree, start.keeping(tree, at, keep))
+    changed = start.keeping(tree, at, keep)
+
+    // Putting apples back only to pull them again would take time in the square of their number.
+    if keep > start.branches[at].kept and not limbs.can_bear(tree, changed) { continue }
+
+    candidate = limbs.lighten(tree, changed)
     if candidate.worth > best.worth { best = candidate }
   }
 

@@ -1,0 +1,50 @@
+#!/usr/bin/env python3
+"""Plans trees far larger than real ones with the built program, and checks the printed tables."""
+import json
+import os
+import random
+import re
+import subprocess
+from pathlib import Path
+
+EXAMPLE = Path(__file__).parent.parent / "examples" / "young-tree.json"
+rng = random.Random(1)
+
+
+def branch(at, parent, cluster_count, max_load_kg):
+    return {
+        "name": f"b{at}",
+        "grows_from": f"b{parent}" if at else None,
+        "length_m": rng.uniform(0.4, 1.4),
+        "diameter_mm": rng.randint(8, 40),
+        "leaf_m2": cluster_count * rng.uniform(0.02, 0.07),
+        "max_load_kg": max_load_kg,
+        "clusters": [rng.randint(1, 6) for _ in range(cluster_count)],
+    }
+
+
+def check(branches):
+    tree = {**json.loads(EXAMPLE.read_text()), "branches": branches}
+    command = [os.environ["PROGRAM"], "-"]
+    output = subprocess.run(command, input=json.dumps(tree), text=True, stdout=subprocess.PIPE, check=True)
+    _, work, _, sizes, grades, _ = [
+        [re.split(r"  +", line) for line in part.splitlines()[1:]]
+        for part in output.stdout.split("\n\n")
+    ]
+
+    assert len(work) - 1 == len(sizes) == len(branches)
+    for given, work_row, size_row in zip(branches, work, sizes):
+        start, keep, pull = map(int, work_row[1:4])
+        assert keep + pull == start == sum(given["clusters"]), work_row
+        assert keep <= sum(min(size, tree["max_per_cluster"]) for size in given["clusters"]), work_row
+        assert float(size_row[3]) <= given["max_load_kg"], size_row
+
+    kept = sum(int(row[2]) for row in work[:-1])
+    assert kept == int(work[-1][2]) == sum(int(row[1]) for row in grades[:-1]) > 0
+    assert grades[-2][0] == "undersized" and grades[-2][3:] == ["0.00", "$0.00"]
+
+
+# A bush of 300 branches, a chain of 200, and a whole tree that's described as one weak branch.
+check([branch(at, rng.randrange(at // 3 + 1), 8, 2 if at > 100 else 900 // (at + 1)) for at in range(300)])
+check([branch(at, at - 1, 5, (200 - at) / 2) for at in range(200)])
+check([branch(0, None, 3000, 30)])
