@@ -64,6 +64,9 @@ pub fn capacity(tree: Tree, at: Size) -> Int {
 // Returns the crop if the only thinning is to the grower's maximum.
 pub fn Crop.fullest(tree: Tree) -> Crop {
   claim is_crop_of(tree, result)
+  claim every at, branch in result.branches {
+    branch.kept == thinning.kept_at_level(tree.branches[at].clusters, tree.max_per_cluster)
+  }
 
   ripen(tree, List.filled_by(tree.branches.size, at => thin(tree, at, capacity(tree, at))))
 }

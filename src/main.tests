@@ -1,5 +1,6 @@
 // These tests run the real main on a simulated machine.
 import server/scenarios { CommandResult, run_command, start_command }
+import ./grades { Grade }
 
 const example: Str = embed "../examples/young-tree.json"
 const example_plan: Str = embed "../examples/young-tree.txt"
@@ -53,6 +54,41 @@ test "a damaged description is refused or planned, and never panics" (
   sample = tree.parse(input.utf8_lossy()) catch _ { return }
   least = plan.least_thinned(sample)
   expect report.write(sample, least, least).contains("Whole tree")
+}
+
+// Generated values lean toward the ends of each figure's range.
+test "any figures that are in range get a plan" (
+  growth: tree.Growth,
+  grade: Grade,
+  tray_kg: tree.TrayWeight,
+  trunk: tree.Branch,
+  limb: tree.Branch,
+) {
+  branches = [
+    tree.Branch {
+      ..trunk,
+      name: "trunk",
+      grows_from: none,
+      clusters: trunk.clusters.first_items(2),
+    },
+    tree.Branch {
+      ..limb,
+      name: "limb",
+      grows_from: "trunk",
+      clusters: limb.clusters.first_items(2),
+    },
+  ]
+  sample = tree.Tree(tree.Description {
+    name: "",
+    max_per_cluster: 2,
+    tray_kg,
+    growth,
+    grades: [grade],
+    branches,
+  })
+
+  expect report.write(sample, plan.choose(sample), plan.least_thinned(sample))
+    .contains("Whole tree")
 }
 
 test "a reader that goes away ends the tool with 141" with scenarios {

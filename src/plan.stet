@@ -11,6 +11,7 @@ const max_reach = 6  // the most apples that one change puts back or pulls
 // Returns the crop if apples are only pulled for the cluster maximum and the limbs' strength.
 pub fn least_thinned(tree: Tree) -> Crop {
   claim is_borne(tree, result)
+  claim if is_borne(tree, Crop.fullest(tree)) { result == Crop.fullest(tree) }
 
   limbs.lighten(tree, Crop.fullest(tree))
 }
