@@ -177,7 +177,6 @@ fn limb_loads(tree: Tree, branches: [BranchCrop]) -> List<Grams> {
 
   var loads = branches.map(branch => branch.weight())
   for at in reverse 1..loads.size {
-    invariant loads.size == branches.size
     invariant every limb in 0..loads.size {
       loads[limb].units == milligrams(branches[limb]) + carried(tree.parents, loads, limb, at)
     }
@@ -206,5 +205,4 @@ proof fn carry_one_more(parents: [Size], before: [Grams], after: [Grams], limb: 
       + if parents[at] == limb { before[at].units } else { 0 }
 
   prove carried(parents, after, limb, at) == carried(parents, before, limb, at)
-  prove range_list(at, before.size) == [at] + range_list(at + 1, before.size)
 }

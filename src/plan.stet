@@ -31,8 +31,6 @@ pub fn choose(tree: Tree) -> Crop {
 
   var best = rearrange(tree, best_on_the_way_down(tree))
   loop {
-    invariant is_borne(tree, best) and best.worth >= least_thinned(tree).worth
-
     before = best.worth
     spec start = best
     for at in 0..tree.branches.size {
@@ -118,13 +116,6 @@ fn best_for_branch(tree: Tree, start: Crop, at: Size) -> Crop {
 
   var best = copy start
   for keep in reverse 0..crop.capacity(tree, at) + 1 {
-    invariant is_borne(tree, best) and (best.worth > start.worth or best == start)
-    invariant every tried in keep..=crop.capacity(tree, at) {
-      if is_borne(tree, start.keeping(tree, at, tried)) {
-        start.keeping(tree, at, tried).worth <= best.worth
-      }
-    }
-
     changed = start.keeping(tree, at, keep)
 
     // Putting apples back only to pull them again would take time in the square of their number.

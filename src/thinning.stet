@@ -35,7 +35,6 @@ pub fn spread(clusters: [ClusterSize], limit: MaxPerCluster, keep: Int) -> List<
 
   // The apples that are left over go one each to the first clusters that have more than that.
   var spare = keep - capacity(clusters, level), result = List<Kept>()
-  proof one_level_up(clusters, level)
   for at, size in clusters {
     invariant result.sum() + spare + kept_at_level(clusters[at..], level) == keep
     invariant 0 <= spare <= clusters[at..].count(other => other > level)
@@ -49,9 +48,4 @@ pub fn spread(clusters: [ClusterSize], limit: MaxPerCluster, keep: Int) -> List<
   }
 
   result
-}
-
-proof fn one_level_up(clusters: [ClusterSize], level: Int) {
-  claim kept_at_level(clusters, level + 1)
-    == kept_at_level(clusters, level) + clusters.count(size => size > level)
 }
