@@ -4,9 +4,15 @@
 - SPEC.md gives no growth model and no figures. The model here is a common one (sugar flows down a
   gradient through the wood, to fruit that saturate), but nobody has fitted it to an orchard. Can
   the manager supply last season's harvest weights to check it against?
+- Should sizes have a spread? SPEC.md values fruit by its predicted size, so each apple has one
+  weight, and the best plan often leaves apples just above a grade's edge, or a limb just under its
+  limit. In a real harvest some would land on the wrong side. For a margin, raise `from_grams` or
+  lower `max_load_kg`.
 - "Removes fruit while the crop's value rises" would stop at once on a tree so crowded that every
   apple is undersized, since one apple fewer is still worth nothing. We took "the most valuable
   crop" as the aim, and look past such flat stretches.
+- Does labour cost anything? SPEC.md gives no cost for thinning or picking, so a plan that earns a
+  cent more wins, even if it's more work.
 
 ## Rules that must always hold
 1. On every branch, the apples kept and the apples pulled add up exactly to the starting count.
@@ -14,5 +20,22 @@
 3. No limb keeps more weight than it can bear, counting the branches that grow from it.
 4. An apple that's predicted below the smallest grade is valued at nothing.
 5. The fruit never gets more sugar than the leaves supply.
-6. Thinning never loses the grower money, and it doesn't stop while pulling one more apple would pay.
+6. Thinning beyond what the limits demand never loses the grower money, and it doesn't stop while
+   pulling one more apple would pay and the limbs could bear the result.
 7. A worker who follows a branch's instruction leaves exactly the apples that the plan counted on.
+
+## Other rules
+- A branch's kept apples are spread evenly: no doubles until every cluster has a single, and so on.
+  It doesn't matter which clusters get the extra ones.
+- A limb's load is fruit alone, and may equal its limit. Undersized fruit counts toward it.
+- Undersized fruit fills no trays. Trays are for the one tree, so they come in hundredths.
+- The largest grade has no upper end. To mark down oversized fruit, add a grade at a lower price.
+- If no thinning earns anything, only what the limits demand is pulled, and the last line says that
+  the crop is worthless.
+- Weights are predicted to the milligram. Sizes are printed rounded down to a gram. Kilograms, trays
+  and dollars are rounded to the nearest hundredth, so a total can differ a little from its rows.
+- Branch names must differ, ignoring case and spaces at either end. Two grades can't start at the
+  same weight. A field that isn't known is refused, so that a misspelling is noticed.
+- Figures have ranges far beyond any real tree, such as 1 to 1,000 apples in a cluster and 10 kg for
+  an apple, and a refusal gives the range. Weights take three decimal places, and prices two.
+  There's no limit on the number of branches, clusters or grades.
