@@ -45,6 +45,7 @@ test "any tree gets a plan, which is never above the best of all" (drawn: DrawnT
 
 // The search doesn't promise the very best plan, so this holds it to what it reaches today.
 test "on 100 small trees, the plans come close to the best of all" {
+  set_time_limit(120s)
   var rng = random.new(1), total_shortfall = 0.0
   for _ in 0..100 {
     var branches: List<Branch> = [branch("0", none, 0.0, [])]
