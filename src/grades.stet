@@ -22,9 +22,16 @@ pub type Grades { pub readonly ascending: List<Grade> }
 
 pub data SameWeight { first: Text, second: Text }
 
+pub spec fn start_apart(listed: [Grade]) -> Bool {
+  every i in 0..listed.size {
+    every j in 0..i { listed[j].from_grams != listed[i].from_grams }
+  }
+}
+
 // The grades may be in any order, but two can't start at the same weight.
 pub fn Grades.new(listed: [Grade]) -> Grades {
   claim if succeeds { is_permutation(result.ascending, listed) }
+  claim if start_apart(listed) { succeeds }
 
   ascending = listed.sorted_by(grade => grade.from_grams)
   for at in 1..ascending.size {

@@ -63,6 +63,42 @@ pub type Tree {
 }
   claim @parents.size == @branches.size >= 1
   claim every at in 1..@parents.size { @parents[at] < at }
+  claim are_parents_of(@branches, @parents)
+
+// Each branch is linked to the one that its `grows_from` names, and no other branch has that name.
+pub spec fn are_parents_of(branches: [Branch], parents: [Size]) -> Bool {
+  parents.size == branches.size and have_own_names(branches) and every at, parent in parents {
+    if at == 0 {
+      parent == 0 and branches[0].grows_from is none
+    } else {
+      parent < at and grows_from(branches[at], branches[parent])
+    }
+  }
+}
+
+// No name is blank, and no two differ only in case or in the spaces at their ends.
+pub spec fn have_own_names(branches: [Branch]) -> Bool {
+  every at, branch in branches {
+    not unicode.name_key(branch.name).is_empty() and every earlier in 0..at {
+      unicode.name_key(branches[earlier].name) != unicode.name_key(branch.name)
+    }
+  }
+}
+
+pub spec fn grows_from(branch: Branch, limb: Branch) -> Bool {
+  branch.grows_from is some(name) and unicode.name_key(name) == unicode.name_key(limb.name)
+}
+
+// The first branch is the trunk, and each other one names a branch that's listed before it.
+pub spec fn form_one_tree(branches: [Branch]) -> Bool {
+  have_own_names(branches) and every at, branch in branches {
+    if at == 0 {
+      branch.grows_from is none
+    } else {
+      any earlier in 0..at { grows_from(branch, branches[earlier]) }
+    }
+  }
+}
 
 pub data Invalid { message: Text }
 
@@ -79,6 +115,24 @@ fn locate(problem: json.Error, text: Str) -> Text {
 }
 
 pub fn Tree.new(description: Description) -> Tree {
+  // The tree is the one that was described.
+  claim if succeeds {
+    identical(result.branches, description.branches)
+      and identical(result.growth, description.growth)
+      and is_permutation(result.grades.ascending, description.grades)
+      and result.max_per_cluster == description.max_per_cluster
+      and result.tray_kg == description.tray_kg
+      and result.name == description.name
+  }
+
+  // A sound description is never refused.
+  claim if not description.grades.is_empty()
+      and grades.start_apart(description.grades)
+      and not description.branches.is_empty()
+      and form_one_tree(description.branches) {
+    succeeds
+  }
+
   if description.grades.is_empty() { fail Invalid { message: "there are no grades" } }
   if description.branches.is_empty() { fail Invalid { message: "there are no branches" } }
 
@@ -99,12 +153,26 @@ pub fn Tree.new(description: Description) -> Tree {
 
 // A branch can only grow from one that's listed before it, which rules out loops.
 fn find_parents(branches: [Branch]) -> List<Size> {
-  claim if succeeds {
-    result.size == branches.size and every at in 1..result.size { result[at] < at }
-  }
+  claim if succeeds { are_parents_of(branches, result) }
+  claim if form_one_tree(branches) { succeeds }
 
   var positions = Map<Text, Size>(), parents = List<Size>()
   for at, branch in branches {
+    invariant parents.size == at
+    invariant every name, position in positions {
+      position < at and name == unicode.name_key(branches[position].name)
+    }
+
+    invariant every done in 0..at {
+      not unicode.name_key(branches[done].name).is_empty()
+        and positions.get(unicode.name_key(branches[done].name)) == done
+    }
+
+    invariant if at > 0 { parents[0] == 0 and branches[0].grows_from is none }
+    invariant every done in 1..at {
+      parents[done] < done and grows_from(branches[done], branches[parents[done]])
+    }
+
     key = unicode.name_key(branch.name)
     if key.is_empty() {
       fail Invalid { message: "branch number {at + 1} has a blank name" }

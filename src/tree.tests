@@ -29,6 +29,45 @@ test "a description is read, with its defaults" {
   expect tree.grades.ascending[0].price_per_tray == 25.50
 }
 
+test "the other defaults are those in README.md, and each can be overridden" {
+  usual = parse(text).growth
+  expect usual.half_saturation == 0.1 and usual.cluster_crowding == 0.08
+  expect usual.wood_conductance == 10.0
+
+  figures = `
+    "days_to_harvest": 90, "sugar_fraction": 0.2, "half_saturation": 0.3,
+    "cluster_crowding": 0.4, "wood_conductance": 5
+    `
+  expect parse(text.replace(`"days_to_harvest": 100`, figures)).growth == Growth {
+    days_to_harvest: 90,
+    fruitlet_grams: 10,
+    full_size_grams: 250,
+    leaf_sugar_grams_per_m2_day: 6.0,
+    sugar_fraction: 0.2,
+    half_saturation: 0.3,
+    cluster_crowding: 0.4,
+    wood_conductance: 5.0,
+  }
+}
+
+// The claims take `unicode.name_key` on trust, so this tries names that are nearly alike.
+test "a branch is linked to the limb that it names, however that's typed" {
+  names: List<Text> = ["trunk", "pōhatu", "pohatu", "north", "north tip", "northtip"]
+  at = each(0..names.size)
+  name = names[at]
+  typed = each("{name}", unicode.upper(name), " {name}\t", name.replace("ō", "o\u{304}"))
+
+  description = json.decode<Description>(text)
+  trunk = description.branches[0]
+  var branches: List<Branch> = [trunk]
+  for limb in names[1..] {
+    branches.push(Branch { ..trunk, name: limb, grows_from: "trunk" })
+  }
+
+  branches.push(Branch { ..trunk, name: "spur", grows_from: typed })
+  expect Tree(Description { ..description, branches }).parents == [0, 0, 0, 0, 0, 0, at]
+}
+
 test "the branches have to form one tree" {
   expect complaint(`"North "`, `"south"`)
     == `branch "tip" grows from "south", which isn't listed before it`
