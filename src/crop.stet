@@ -1,4 +1,6 @@
 // Predicts the harvest, given how many apples each branch keeps.
+part proofs/loads
+
 import math { pi }
 import ./grades { AppleWeight, Grades, Grams, Worth }
 import ./sugar
@@ -46,6 +48,21 @@ pub spec fn carried(parents: [Size], loads: [Grams], limb: Int, first: Int) -> I
   range_list(first, loads.size).sum(at => {
     if parents.get(at) == limb and loads.get(at) is some(load) { load.units } else { 0 }
   })
+}
+
+// The weight of every apple on a limb or beyond it. This doesn't look at the loads.
+pub spec fn fruit_on(parents: [Size], branches: [BranchCrop], limb: Int) -> Int {
+  range_list(0, branches.size).sum(at => {
+    if is_on(parents, at, limb) and branches.get(at) is some(own) { milligrams(own) } else { 0 }
+  })
+}
+
+// Whether the way from a branch down to the trunk takes in `limb`.
+pub spec fn is_on(parents: [Size], at: Int, limb: Int) -> Bool {
+  claim if result { limb <= at }
+  decreases max(at, 0)
+
+  at == limb or (parents.get(at) is some(parent) and parent < at and is_on(parents, parent, limb))
 }
 
 pub spec fn milligrams(branch: BranchCrop) -> Int {
@@ -193,16 +210,4 @@ fn limb_loads(tree: Tree, branches: [BranchCrop]) -> List<Grams> {
   }
 
   loads
-}
-
-// Only the loads from `at` on matter to `carried`, and the branch at `at` adds to just its
-// parent's.
-proof fn carry_one_more(parents: [Size], before: [Grams], after: [Grams], limb: Int, at: Int) {
-  require 0 <= at < before.size, before.size == after.size == parents.size
-  require every later in at..before.size { after[later] == before[later] }
-  claim carried(parents, after, limb, at)
-    == carried(parents, before, limb, at + 1)
-      + if parents[at] == limb { before[at].units } else { 0 }
-
-  prove carried(parents, after, limb, at) == carried(parents, before, limb, at)
 }

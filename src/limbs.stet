@@ -10,6 +10,15 @@ pub spec fn is_borne(tree: Tree, crop: Crop) -> Bool {
   }
 }
 
+// No limb breaks: all the apples on it and beyond it, weighed together, are within its limit.
+pub proof fn no_limb_breaks(tree: Tree, borne: Crop, limb: Size) {
+  require is_borne(tree, borne), limb < tree.branches.size
+  claim crop.fruit_on(tree.parents, borne.branches, limb)
+    <= tree.branches[limb].max_load_kg.units * 1_000
+
+  crop.load_is_all_fruit(tree, borne.branches, borne.loads, limb)
+}
+
 // Pulls the smallest apples off overloaded limbs until none is overloaded. Each one that's pulled
 // makes the rest heavier, all over the tree, so every limb is weighed again each time.
 pub fn lighten(tree: Tree, take start: Crop) -> Crop {
