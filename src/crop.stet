@@ -33,6 +33,7 @@ pub spec fn is_thinning_of(start: [ClusterSize], limit: Int, branch: BranchCrop)
     and branch.pulled >= 0
     and branch.kept == branch.clusters.sum(cluster => cluster.kept)
     and branch.clusters.size == start.size
+    and thinning.is_even(start, branch.clusters.map(cluster => cluster.kept))
     and every at, cluster in branch.clusters { cluster.kept <= limit and cluster.kept <= start[at] }
 }
 
@@ -75,6 +76,8 @@ pub spec fn exact_worth(prices: Grades, branch: BranchCrop) -> Int {
 
 // Returns the most apples that the grower's maximum lets a branch keep.
 pub fn capacity(tree: Tree, at: Size) -> Int {
+  claim result == thinning.kept_at_level(tree.branches[at].clusters, tree.max_per_cluster)
+
   thinning.capacity(tree.branches[at].clusters, tree.max_per_cluster)
 }
 

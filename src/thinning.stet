@@ -15,12 +15,20 @@ pub spec fn kept_at_level(clusters: [ClusterSize], level: Int) -> Int {
   clusters.sum(size => min(size, level))
 }
 
+// No cluster keeps two more than another, unless that one keeps all that it has.
+pub spec fn is_even(clusters: [ClusterSize], kept: [Kept]) -> Bool {
+  kept.size == clusters.size and every at, fewer in kept {
+    fewer == clusters[at] or every more in kept { more <= fewer + 1 }
+  }
+}
+
 // Returns how many apples each cluster keeps, if the branch keeps `keep`. They're spread as evenly
 // as they can be, since apples that share a cluster grow less, and an even rule is easy to follow.
 pub fn spread(clusters: [ClusterSize], limit: MaxPerCluster, keep: Int) -> List<Kept> {
   require 0 <= keep <= capacity(clusters, limit)
   claim result.size == clusters.size
   claim result.sum() == keep
+  claim is_even(clusters, result)
 
   // No cluster keeps more than the grower's maximum, or more than it has.
   claim every at, kept in result { kept <= limit and kept <= clusters[at] }
@@ -38,6 +46,8 @@ pub fn spread(clusters: [ClusterSize], limit: MaxPerCluster, keep: Int) -> List<
   for at, size in clusters {
     invariant result.sum() + spare + kept_at_level(clusters[at..], level) == keep
     invariant 0 <= spare <= clusters[at..].count(other => other > level)
+    invariant result.size == at
+      and every done, kept in result { min(clusters[done], level) <= kept <= level + 1 }
 
     if size > level and spare > 0 {
       result.push(level + 1)
