@@ -29,12 +29,16 @@ pub spec fn is_crop_of(tree: Tree, crop: Crop) -> Bool {
 }
 
 pub spec fn is_thinning_of(start: [ClusterSize], limit: Int, branch: BranchCrop) -> Bool {
+  is_spread_over(start, branch) and every cluster in branch.clusters { cluster.kept <= limit }
+}
+
+pub spec fn is_spread_over(start: [ClusterSize], branch: BranchCrop) -> Bool {
   branch.kept + branch.pulled == start.sum()
     and branch.pulled >= 0
     and branch.kept == branch.clusters.sum(cluster => cluster.kept)
     and branch.clusters.size == start.size
     and thinning.is_even(start, branch.clusters.map(cluster => cluster.kept))
-    and every at, cluster in branch.clusters { cluster.kept <= limit and cluster.kept <= start[at] }
+    and every at, cluster in branch.clusters { cluster.kept <= start[at] }
 }
 
 // A limb's load is its own fruit, plus the loads of the branches that grow from it.

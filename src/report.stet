@@ -1,7 +1,7 @@
 // The printed plan.
 import printf
 import unicode
-import ./crop { BranchCrop, Crop }
+import ./crop { BranchCrop, Crop, is_crop_of }
 import ./grades { Grams }
 import ./instruction
 import ./packing { Bin }
@@ -11,6 +11,8 @@ type ShownKilograms = Decimal(2)
 
 // `least` is the crop with no more thinning than the limits demand, for comparison.
 pub fn write(tree: Tree, chosen: Crop, least: Crop) -> Text {
+  proved require is_crop_of(tree, chosen)
+
   [
     "Thinning plan: {printf.replace_control_chars(tree.name)}\n",
     work_table(tree, chosen),
@@ -22,10 +24,12 @@ pub fn write(tree: Tree, chosen: Crop, least: Crop) -> Text {
 }
 
 fn work_table(tree: Tree, chosen: Crop) -> Text {
+  proved require is_crop_of(tree, chosen)
+
   var rows: List<List<Text>> = [["Branch", "Apples", "Keep", "Pull", "What to do"]]
   for at, branch in tree.branches {
     own = chosen.branches[at]
-    words = instruction.for_branch(branch.clusters, own)
+    words = instruction.words(instruction.for_branch(branch.clusters, own))
     rows.push([branch.name, "{branch.clusters.sum()}", "{own.kept}", "{own.pulled}", words])
   }
 
