@@ -1,5 +1,5 @@
 // Predicts the harvest, given how many apples each branch keeps.
-part proofs/loads
+part proofs/loads, proofs/weights
 
 import math { pi }
 import ./grades { AppleWeight, Grades, Grams, Worth }
@@ -24,6 +24,7 @@ pub spec fn is_crop_of(tree: Tree, crop: Crop) -> Bool {
     and (every at, branch in crop.branches {
       is_thinning_of(tree.branches[at].clusters, tree.max_per_cluster, branch)
     })
+    and are_weights_of(tree, crop.branches)
     and are_loads_of(tree, crop.branches, crop.loads)
     and crop.worth == crop.branches.sum(branch => exact_worth(tree.grades, branch))
 }
@@ -39,6 +40,31 @@ pub spec fn is_spread_over(start: [ClusterSize], branch: BranchCrop) -> Bool {
     and branch.clusters.size == start.size
     and thinning.is_even(start, branch.clusters.map(cluster => cluster.kept))
     and every at, cluster in branch.clusters { cluster.kept <= start[at] }
+}
+
+// Each weight is the model's, for the apples that the whole tree keeps now. So none is left over
+// from another thinning. Only tests say that the model's arithmetic is right.
+pub spec fn are_weights_of(tree: Tree, branches: [BranchCrop]) -> Bool {
+  pools = pools_of(tree, branches)
+  half = tree.growth.half_saturation
+  branches.size == tree.branches.size
+    and sugar.steady_levels(pools, half) returns _
+    and every at, branch in branches {
+      has_grown(tree.growth, sugar.steady_levels(pools, half)[at], branch)
+    }
+}
+
+spec fn pools_of(tree: Tree, branches: [BranchCrop]) -> [sugar.Pool] {
+  range_list(0, min(branches.size, tree.branches.size))
+    .map(at => pool(tree, at, branches[at].clusters))
+}
+
+spec fn has_grown(growth: Growth, level: F64, branch: BranchCrop) -> Bool {
+  every cluster in branch.clusters {
+    growth.fruitlet_grams <= cluster.apple <= growth.full_size_grams
+      and apple_weight(growth, sugar.growth_rate(level, growth.half_saturation), cluster.kept)
+        == cluster.apple
+  }
 }
 
 // A limb's load is its own fruit, plus the loads of the branches that grow from it.
@@ -135,8 +161,16 @@ fn ripen(tree: Tree, take branches: List<BranchCrop>) -> Crop {
   pools = List.filled_by(branches.size, at => pool(tree, at, branches[at].clusters))
   levels = sugar.steady_levels(pools, growth.half_saturation)
   for at, level in levels {
-    branches[at].grow(growth, sugar.growth_rate(level, growth.half_saturation))
+    invariant every done in 0..at { has_grown(growth, levels[done], branches[done]) }
+
+    branches[at].grow(growth, level)
   }
+
+  prove every at, branch in branches { identical(pool(tree, at, branch.clusters), pools[at]) } by {
+    same_pool(tree, at, branch.clusters, (old branches)[at].clusters)
+  }
+
+  prove identical(pools_of(tree, branches), pools)
 
   loads = limb_loads(tree, branches)
   worth = branches.sum(branch => branch.worth(tree.grades))
@@ -153,28 +187,37 @@ fn pool(tree: Tree, at: Size, clusters: [Cluster]) -> sugar.Pool {
     parent: tree.parents[at],
     resistance: branch.length_m / (growth.wood_conductance * pi * radius_cm * radius_cm),
     supply: branch.leaf_m2 * branch.sunlight * growth.leaf_sugar_grams_per_m2_day,
-    demand: sugar_per_single * clusters.sum(cluster => F64(cluster.kept) * vigor(growth, cluster)),
+    demand: sugar_per_single
+      * clusters.sum(cluster => F64(cluster.kept) * vigor(growth, cluster.kept)),
   }
 }
 
 // Returns how much each apple of a cluster grows, compared with one that's alone on its spur.
-fn vigor(growth: Growth, cluster: Cluster) -> F64 {
-  if cluster.kept == 0 { return 0.0 }
-  1.0 / (1.0 + growth.cluster_crowding * F64(cluster.kept - 1))
+fn vigor(growth: Growth, kept: Kept) -> F64 {
+  if kept == 0 { return 0.0 }
+  1.0 / (1.0 + growth.cluster_crowding * F64(kept - 1))
 }
 
-// Sets each apple's weight at harvest, to the nearest milligram.
-fn BranchCrop.grow(edit self, growth: Growth, rate: F64) {
+// Sets each apple's weight at harvest, from the sugar level in the branch.
+fn BranchCrop.grow(edit self, growth: Growth, level: F64) {
   claim @kept == old @kept and @pulled == old @pulled
   claim @clusters.map(cluster => cluster.kept) == (old @clusters).map(cluster => cluster.kept)
+  claim has_grown(growth, level, self)
 
+  rate = sugar.growth_rate(level, growth.half_saturation)
+  for edit cluster in @clusters {
+    cluster.apple =
+      apple_weight(growth, rate, cluster.kept) else panic("a growth rate is from 0 to 1")
+  }
+}
+
+// Returns the weight at harvest of each apple in a cluster of `kept`, to the nearest milligram, or
+// none if it would shrink or pass full size.
+fn apple_weight(growth: Growth, rate: F64, kept: Kept) -> AppleWeight? {
   fruitlet = growth.fruitlet_grams.units
   full_gain = growth.full_size_grams.units - fruitlet
-  for edit cluster in @clusters {
-    gain = (F64(full_gain) * rate * vigor(growth, cluster)).round().to_int(0, full_gain)
-      else panic("a growth rate is from 0 to 1")
-    cluster.apple = Grams.units(fruitlet + gain)
-  }
+  gain = try (F64(full_gain) * rate * vigor(growth, kept)).round().to_int(0, full_gain)
+  AppleWeight(Grams.units(fruitlet + gain))
 }
 
 // Returns the weight of the branch's own fruit.
