@@ -1,4 +1,6 @@
-import ./orchard { DrawnTree, branch, describe }
+import random
+import ./model
+import ./orchard { DrawnTree, branch, describe, varied }
 import ./tree { Branch, Description }
 
 fn apples(crop: Crop, at: Size) -> List<Grams> {
@@ -24,6 +26,58 @@ test "an apple fed through wood matches one worked out by hand" {
 
   trunk = Branch { ..branch("trunk", none, 0.34375 / 0.43125 / 3.0, []), sunlight: 0.5 }
   expect apples(Crop.fullest(Tree(describe([trunk, spur]))), 1) == [239.167]
+}
+
+test "a triple's weight matches one worked out by hand, with none of the usual figures" {
+  // Each apple could gain 180 g / 1.5, so the three could take 360 g * 0.2 / 80 = 0.9 g a day. At a
+  // level of 0.25 they grow at 0.25 * 1.5 / 0.75 of that speed, and take 0.45. The wood, 4 cm2 by
+  // 2 m, drops 0.45 / (0.9 * 4 / 2) = 0.25, and at 0.5 the leaves send 0.25 * 0.8 * 4.5 * 0.5.
+  growth = Growth {
+    days_to_harvest: 80,
+    fruitlet_grams: 20,
+    full_size_grams: 200,
+    leaf_sugar_grams_per_m2_day: 4.5,
+    sugar_fraction: 0.2,
+    half_saturation: 0.5,
+    cluster_crowding: 0.25,
+    wood_conductance: 0.9,
+  }
+
+  trunk = Branch { ..branch("trunk", none, 0.25, []), sunlight: 0.8 }
+  spur = Branch {
+    ..branch("spur", "trunk", 0.0, [5]),
+    length_m: 2.0,
+    diameter_mm: 40.0 / pi.sqrt(),
+  }
+
+  tree = Tree(Description { ..describe([trunk, spur]), growth, max_per_cluster: 3 })
+  expect apples(Crop.fullest(tree), 1) == [80]
+}
+
+// Returns the crop with a random count on about half of the branches.
+fn any_thinning(tree: Tree, seed: u32) -> Crop {
+  var rng = random.new(seed), crop = Crop.fullest(tree)
+  for at in 0..tree.branches.size {
+    if rng.chance(0.5) {
+      crop = crop.keeping(tree, at, rng.between(0, capacity(tree, at)))
+    }
+  }
+
+  crop
+}
+
+test "every weight is the plain model's, to the nearest milligram" (seed: u32, thinning_seed: u32) {
+  described = varied(seed)
+  crop = any_thinning(Tree(described), thinning_seed)
+  kept = crop.branches.map(own => own.clusters.map(cluster => Int(cluster.kept)))
+  expected = model.apple_grams(described, kept)
+  for at, own in crop.branches {
+    for place, cluster in own.clusters {
+      if cluster.kept > 0 {
+        expect (F64(cluster.apple) - expected[at][place]).abs() <= 0.000_501
+      }
+    }
+  }
 }
 
 test "with no leaves the apples don't grow, and are worth nothing" {
@@ -72,4 +126,55 @@ test "the fruit holds no more new sugar than the leaves could make" (drawn: Draw
   gained_grams = F64(crop.loads[0]) - 10.0 * F64(kept)
   rounding = 0.0005 * F64(kept)
   expect (gained_grams - rounding) * 0.15 <= tree.branches.sum(own => own.leaf_m2) * 6.0 * 100.0
+}
+
+// Weights are rounded to milligrams, so the grams of sugar in the fruit are only known to a range.
+data Eaten { at_least: F64, at_most: F64 }
+
+fn sugar_eaten(tree: Tree, crop: Crop) -> Eaten {
+  kept = crop.branches.sum(own => own.kept)
+  gained_grams = F64(crop.loads[0] - tree.growth.fruitlet_grams * kept)
+  rounding = 0.0005 * F64(kept)
+  Eaten {
+    at_least: (gained_grams - rounding) * tree.growth.sugar_fraction,
+    at_most: (gained_grams + rounding) * tree.growth.sugar_fraction,
+  }
+}
+
+test "the fruit gets no more sugar than the sunlit leaves supply" (seed: u32, thinning_seed: u32) {
+  tree = Tree(varied(seed))
+  expect sugar_eaten(tree, any_thinning(tree, thinning_seed)).at_least
+    <= model.season_sugar(varied(seed))
+}
+
+// The sap of a starving tree is nearly empty, so its leaves hold almost nothing back. That's where
+// the rule is closest to being broken.
+test "a starving crop gets at least 99% of the leaves' sugar, and never more than all" (seed: u32) {
+  var described = varied(seed)
+  described.growth.half_saturation = 0.001
+  for edit own in described.branches {
+    own.leaf_m2 = 0.02 + own.leaf_m2 / 4.0
+    own.clusters = List.filled(40, ClusterSize(3))
+  }
+
+  tree = Tree(described)
+  supplied = model.season_sugar(described)
+  eaten = sugar_eaten(tree, Crop.fullest(tree))
+  expect eaten.at_most >= 0.99 * supplied and eaten.at_least <= supplied
+}
+
+test "figures at the ends of their ranges make no sugar from nothing" (
+  growth: Growth,
+  trunk: Branch,
+  others: [(u8, Branch?); 3],
+) {
+  var branches: List<Branch> = [Branch { ..trunk, name: "0", grows_from: none }]
+  for (limb, drawn) in others {
+    at = branches.size
+    branches.push(Branch { ..(drawn else continue), name: "{at}", grows_from: "{Int(limb) % at}" })
+  }
+
+  described = Description { ..describe(branches), growth, max_per_cluster: 1_000 }
+  tree = Tree(described)
+  expect sugar_eaten(tree, Crop.fullest(tree)).at_least <= model.season_sugar(described)
 }

@@ -1,6 +1,7 @@
 // Small trees for the other tests.
-import ./grades { Grade }
-import ./tree { Branch, ClusterSize, Description, Growth, Load, Tree }
+import random
+import ./grades { Dollars, Grade, Grams }
+import ./tree { Branch, ClusterSize, Description, Growth, Kilograms, Load, Tree }
 
 pub fn branch(
   name: Str,
@@ -59,4 +60,50 @@ pub fn DrawnTree.tree(self) -> Tree {
   }
 
   Tree(Description { ..describe(branches), max_per_cluster: (@limit + 2) % 4 })
+}
+
+// Returns a believable tree in which every figure varies. Generated figures would mostly be at the
+// ends of their ranges, where the fruit either starves or reaches full size.
+pub fn varied(seed: u32) -> Description {
+  var rng = random.new(seed), branches = List<Branch>(), listed = List<Grade>()
+  for at in 0..rng.between(1, 6) {
+    clusters = List.filled_by(rng.below(6), _ => ClusterSize(rng.between(1, 6)))
+    branches.push(Branch {
+      name: "b{at}",
+      grows_from: if at == 0 { none } else { "b{rng.below(at)}" },
+      length_m: 0.3 + 1.5 * rng.float(),
+      diameter_mm: 2.0 + 14.0 * rng.float(),
+      leaf_m2: F64(rng.below(12)) * 0.05,
+      sunlight: 0.2 + 0.8 * rng.float(),
+      max_load_kg: Kilograms.units(rng.below(if rng.chance(0.5) { 1_500 } else { 9_000 })),
+      clusters,
+    })
+  }
+
+  for at in 0..rng.between(1, 5) {
+    listed.push(Grade {
+      name: "g{at}",
+      from_grams: Grams.units(70_000 + 30_000 * at + rng.below(30_000)),
+      price_per_tray: Dollars.units(1_000 * at + rng.below(3_000)),
+    })
+  }
+
+  rng.shuffle(edit listed)
+  Description {
+    name: "Varied",
+    max_per_cluster: rng.between(1, 4),
+    tray_kg: Kilograms.units(rng.between(1_000, 20_000)),
+    growth: Growth {
+      days_to_harvest: rng.between(60, 160),
+      fruitlet_grams: Grams.units(rng.between(1_000, 40_000)),
+      full_size_grams: Grams.units(rng.between(150_000, 350_000)),
+      leaf_sugar_grams_per_m2_day: 3.0 + 7.0 * rng.float(),
+      sugar_fraction: 0.08 + 0.2 * rng.float(),
+      half_saturation: 0.02 + 0.6 * rng.float(),
+      cluster_crowding: 0.4 * rng.float(),
+      wood_conductance: 1.0 + 14.0 * rng.float(),
+    },
+    grades: listed,
+    branches,
+  }
 }
