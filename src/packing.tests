@@ -1,5 +1,6 @@
 import ./crop { Cluster, Crop }
 import ./orchard { DrawnTree, branch, describe }
+import ./tree { Branch }
 
 fn any_tree() -> Tree { Tree(describe([branch("trunk", none, 0.0, [])])) }
 
@@ -35,4 +36,20 @@ test "the bins add up to the whole crop" (drawn: DrawnTree) {
   expect bins.sum(bin => bin.apples) == full.branches.sum(own => own.kept)
   expect bins.sum(bin => bin.weight) == full.loads[0]
   expect bins.sum(bin => bin.worth) == full.worth
+}
+
+test "a crop is packed into a bin for each grade, and one for the whole tree" {
+  // With sugar to spare, a single is 260 g. Those beyond wood that's too thin stay at 10 g.
+  starved = Branch {
+    ..branch("starved", "trunk", 0.0, [2, 1]),
+    diameter_mm: 0.001,
+    length_m: 10_000.0,
+  }
+
+  tree = Tree(describe([branch("trunk", none, 10_000.0, [1]), starved]))
+  expect pack(tree, Crop.fullest(tree)) == Packout {
+    graded: [Bin {}, Bin {}, Bin { apples: 1, weight: 260, worth: 260_000 * 3_600 }],
+    undersized: Bin { apples: 3, weight: 30 },
+    whole: Bin { apples: 4, weight: 290, worth: 260_000 * 3_600 },
+  }
 }

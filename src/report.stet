@@ -73,20 +73,16 @@ fn grade_name(tree: Tree, grade: Size?) -> Text {
 }
 
 fn tray_table(tree: Tree, chosen: Crop) -> Text {
+  proved require is_crop_of(tree, chosen)
+
+  packout = packing.pack(tree, chosen)
   var rows: List<List<Text>> = [["Grade", "Apples", "Weight (kg)", "Trays", "Value"]]
-  var packed = Grams(0)
-  for grade in reverse 0..tree.grades.ascending.size {
-    bin = packing.collect(tree, chosen.branches, grade)
+  for grade, bin in reverse packout.graded {
     rows.push(tray_row(tree, grade_name(tree, grade), bin, bin.weight))
-    packed += bin.weight
   }
 
-  undersized = packing.collect(tree, chosen.branches, none)
-  rows.push(tray_row(tree, grade_name(tree, none), undersized, 0))
-
-  apples = chosen.branches.sum(own => own.kept)
-  whole = Bin { apples, weight: chosen.loads[0], worth: chosen.worth }
-  rows.push(tray_row(tree, "Whole tree", whole, packed))
+  rows.push(tray_row(tree, grade_name(tree, none), packout.undersized, 0))
+  rows.push(tray_row(tree, "Whole tree", packout.whole, packout.graded.sum(bin => bin.weight)))
   unicode.format_table(rows, [:left, :right, :right, :right, :right])
 }
 
