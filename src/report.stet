@@ -1,37 +1,47 @@
 // The printed plan.
+part cells
+
 import printf
 import unicode
 import ./crop { BranchCrop, Crop, is_crop_of }
 import ./grades { Grams }
 import ./instruction
-import ./packing { Bin }
-import ./tree { Tree }
+import ./packing { Bin, Packout }
+import ./tree { Branch, Tree }
 
+type Row = List<Text>
 type ShownKilograms = Decimal(2)
 
 // `least` is the crop with no more thinning than the limits demand, for comparison.
 pub fn write(tree: Tree, chosen: Crop, least: Crop) -> Text {
   proved require is_crop_of(tree, chosen)
 
+  packout = packing.pack(tree, chosen)
   [
     "Thinning plan: {printf.replace_control_chars(tree.name)}\n",
-    work_table(tree, chosen),
+    unicode.format_table(work_rows(tree, chosen), [:left, :right, :right, :right]),
     "Expected at harvest\n",
-    size_table(tree, chosen),
-    tray_table(tree, chosen),
+    unicode.format_table(size_rows(tree, chosen), [:left, :right, :left, :right, :right]),
+    unicode.format_table(tray_rows(tree, packout), [:left, :right, :right, :right, :right]),
     verdict(tree, chosen, least),
   ].join("\n")
 }
 
-fn work_table(tree: Tree, chosen: Crop) -> Text {
+// A heading, each branch in turn, and the totals.
+fn work_rows(tree: Tree, chosen: Crop) -> List<Row> {
   proved require is_crop_of(tree, chosen)
-
-  var rows: List<List<Text>> = [["Branch", "Apples", "Keep", "Pull", "What to do"]]
-  for at, branch in tree.branches {
-    own = chosen.branches[at]
-    words = instruction.words(instruction.for_branch(branch.clusters, own))
-    rows.push([branch.name, "{branch.clusters.sum()}", "{own.kept}", "{own.pulled}", words])
+  claim result.size == tree.branches.size + 2
+  claim every at, branch in tree.branches {
+    tells_work(result[at + 1], branch, chosen.branches[at])
   }
+
+  claim result.last() is some([_, apples, keep, pull])
+    and parsed_int(apples) == tree.branches.sum(branch => branch.clusters.sum())
+    and parsed_int(keep) == chosen.branches.sum(own => own.kept)
+    and parsed_int(pull) == chosen.branches.sum(own => own.pulled)
+
+  var rows: List<Row> = [["Branch", "Apples", "Keep", "Pull", "What to do"]]
+  for at, branch in tree.branches { rows.push(work_row(branch, chosen.branches[at])) }
 
   rows.push([
     "Whole tree",
@@ -39,18 +49,31 @@ fn work_table(tree: Tree, chosen: Crop) -> Text {
     "{chosen.branches.sum(own => own.kept)}",
     "{chosen.branches.sum(own => own.pulled)}",
   ])
-  unicode.format_table(rows, [:left, :right, :right, :right])
+  rows
 }
 
-fn size_table(tree: Tree, chosen: Crop) -> Text {
-  var rows: List<List<Text>> = [["Branch", "Size (g)", "Grade", "Load (kg)", "Limit (kg)"]]
+fn work_row(branch: Branch, own: BranchCrop) -> Row {
+  proved require crop.is_spread_over(branch.clusters, own)
+  claim tells_work(result, branch, own)
+
+  words = instruction.words(instruction.for_branch(branch.clusters, own))
+  [branch.name, "{branch.clusters.sum()}", "{own.kept}", "{own.pulled}", words]
+}
+
+// A heading, and each branch in turn.
+fn size_rows(tree: Tree, chosen: Crop) -> List<Row> {
+  proved require is_crop_of(tree, chosen)
+  claim result.size == tree.branches.size + 1
+  claim every at, branch in tree.branches { tells_load(result[at + 1], branch, chosen.loads[at]) }
+
+  var rows: List<Row> = [["Branch", "Size (g)", "Grade", "Load (kg)", "Limit (kg)"]]
   for at, branch in tree.branches {
     (sizes, grade_names) = size_range(tree, chosen.branches[at])
     limit = Grams(branch.max_load_kg.units)
     rows.push([branch.name, sizes, grade_names, kilograms(chosen.loads[at]), kilograms(limit)])
   }
 
-  unicode.format_table(rows, [:left, :right, :left, :right, :right])
+  rows
 }
 
 // Returns the range of a branch's apples, in grams and in grades. Grams are rounded down, so that
@@ -72,21 +95,48 @@ fn grade_name(tree: Tree, grade: Size?) -> Text {
   tree.grades.ascending[grade else return "undersized"].name
 }
 
-fn tray_table(tree: Tree, chosen: Crop) -> Text {
-  proved require is_crop_of(tree, chosen)
+// A heading, the grades from the largest down, the undersized apples, and the totals.
+fn tray_rows(tree: Tree, packout: Packout) -> List<Row> {
+  proved require packout.graded.size == tree.grades.ascending.size
+  spec count = packout.graded.size
+  claim result.size == count + 3
+  claim every grade, bin in packout.graded {
+    tells_bin(result[count - grade], tree, tree.grades.ascending[grade].name, bin, bin.weight.units)
+  }
 
-  packout = packing.pack(tree, chosen)
-  var rows: List<List<Text>> = [["Grade", "Apples", "Weight (kg)", "Trays", "Value"]]
+  claim tells_bin(result[count + 1], tree, "undersized", packout.undersized, 0)
+  claim tells_bin(
+    result[count + 2],
+    tree,
+    "Whole tree",
+    packout.whole,
+    packout.graded.sum(bin => bin.weight.units),
+  )
+
+  var rows: List<Row> = [["Grade", "Apples", "Weight (kg)", "Trays", "Value"]]
   for grade, bin in reverse packout.graded {
+    invariant rows.size == count - grade + 1
+    invariant every done in grade..count {
+      tells_bin(
+        rows[count - done],
+        tree,
+        tree.grades.ascending[done].name,
+        packout.graded[done],
+        packout.graded[done].weight.units,
+      )
+    }
+
     rows.push(tray_row(tree, grade_name(tree, grade), bin, bin.weight))
   }
 
   rows.push(tray_row(tree, grade_name(tree, none), packout.undersized, 0))
   rows.push(tray_row(tree, "Whole tree", packout.whole, packout.graded.sum(bin => bin.weight)))
-  unicode.format_table(rows, [:left, :right, :right, :right, :right])
+  rows
 }
 
-fn tray_row(tree: Tree, name: Str, bin: Bin, packed: Grams) -> List<Text> {
+fn tray_row(tree: Tree, name: Str, bin: Bin, packed: Grams) -> Row {
+  claim tells_bin(result, tree, name, bin, packed.units)
+
   trays = packing.trays(tree, packed)
   [name, "{bin.apples}", kilograms(bin.weight), "{trays}", "${packing.dollars(tree, bin.worth)}"]
 }
@@ -101,5 +151,7 @@ fn verdict(tree: Tree, chosen: Crop, least: Crop) -> Text {
 }
 
 fn kilograms(weight: Grams) -> Text {
+  claim shows_ratio(result, weight.units, 1_000_000)
+
   "{ShownKilograms.from_ratio(weight.units, 1_000_000, :half_up) else panic("it only shrinks")}"
 }

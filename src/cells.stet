@@ -1,0 +1,39 @@
+// What a reader finds in the cells of each kind of row. The report's claims are in these terms.
+part of report
+
+spec fn tells_work(row: [Text], branch: Branch, own: BranchCrop) -> Bool {
+  row is [name, apples, keep, pull, words]
+    and name == branch.name
+    and parsed_int(apples) == branch.clusters.sum()
+    and parsed_int(keep) == own.kept
+    and parsed_int(pull) == own.pulled
+    and any told: instruction.Instruction {
+      instruction.leads_to(told, branch.clusters, own) and words == instruction.words(told)
+    }
+}
+
+spec fn tells_load(row: [Text], branch: Branch, load: Grams) -> Bool {
+  row is [name, _, _, load_kg, limit_kg]
+    and name == branch.name
+    and shows_ratio(load_kg, load.units, 1_000_000)
+    and shows_ratio(limit_kg, branch.max_load_kg.units, 1_000)
+}
+
+// `packed` is the milligrams that go into trays.
+spec fn tells_bin(row: [Text], tree: Tree, title: [u8], bin: Bin, packed: Int) -> Bool {
+  tray = tree.tray_kg.units * 1_000
+  row is [name, apples, weight_kg, trays, value]
+    and name == title
+    and parsed_int(apples) == bin.apples
+    and shows_ratio(weight_kg, bin.weight.units, 1_000_000)
+    and shows_ratio(trays, packed, tray)
+    and value.starts_with("$")
+    and shows_ratio(value.bytes[1..], bin.worth, 100 * tray)
+}
+
+// Whether the cell has `a / b`, to the nearest hundredth. A crop has no negative amounts.
+spec fn shows_ratio(cell: [u8], a: Int, b: Int) -> Bool {
+  a < 0 or any hundredths: Int {
+    cell == fixed_point_text(hundredths, 2) and packing.is_rounded(hundredths, 100 * a, b)
+  }
+}
