@@ -21,6 +21,16 @@ fn report_error(exit_code: u8, message: Str) -> u8 {
 }
 
 fn main() -> u8 {
+  // The report is of the plan that was chosen for the tree that was read.
+  claim before report.write(sample, chosen, least) {
+    (any tree.parse returned parsed { identical(parsed, sample) })
+      and chosen == plan.choose(sample)
+      and least == plan.least_thinned(sample)
+  }
+
+  // All of it is printed, and nothing else, or the exit code says otherwise.
+  claim every report.write returned output { result != 0 or io.printed() == output }
+
   options = cli.read<Options>("thin") catch e { return cli.report(e) }
   input = io.reader_or_stdin(options.file.path()).read_all() catch e {
     return report_error(2, "{e}")
