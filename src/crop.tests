@@ -1,6 +1,5 @@
-import random
 import ./model
-import ./orchard { DrawnTree, branch, describe, varied }
+import ./orchard { DrawnTree, any_thinning, branch, describe, varied }
 import ./tree { Branch, Description }
 
 fn apples(crop: Crop, at: Size) -> List<Grams> {
@@ -52,18 +51,6 @@ test "a triple's weight matches one worked out by hand, with none of the usual f
 
   tree = Tree(Description { ..describe([trunk, spur]), growth, max_per_cluster: 3 })
   expect apples(Crop.fullest(tree), 1) == [80]
-}
-
-// Returns the crop with a random count on about half of the branches.
-fn any_thinning(tree: Tree, seed: u32) -> Crop {
-  var rng = random.new(seed), crop = Crop.fullest(tree)
-  for at in 0..tree.branches.size {
-    if rng.chance(0.5) {
-      crop = crop.keeping(tree, at, rng.between(0, capacity(tree, at)))
-    }
-  }
-
-  crop
 }
 
 test "every weight is the plain model's, to the nearest milligram" (seed: u32, thinning_seed: u32) {

@@ -1,6 +1,9 @@
 // These tests run the real main on a simulated machine.
+import json
 import server/scenarios { CommandResult, run_command, start_command }
+import ./audit
 import ./grades { Grade }
+import ./orchard
 
 const example: Str = embed "../examples/young-tree.json"
 const example_plan: Str = embed "../examples/young-tree.txt"
@@ -13,6 +16,20 @@ test "the example's plan is printed, from a file or standard input" with scenari
   with_tool(() => {
     expect run_command("tree.json") == CommandResult { stdout: example_plan }
     expect run_command("-", input: example) == CommandResult { stdout: example_plan }
+  })
+}
+
+test "the example's plan stands up to an audit" {
+  expect audit.check(json.decode<tree.Description>(example), example_plan).is_borne
+}
+
+test "a worker who follows any printed plan gets its harvest, and breaks no limb" (seed: u32)
+    with scenarios {
+  described = orchard.varied(seed)
+  with_tool(() => {
+    result = run_command("-", input: json.encode(described))
+    expect result.exit_code == 0 and result.stderr == ""
+    expect audit.check(described, result.stdout).is_borne
   })
 }
 

@@ -1,5 +1,6 @@
 // Small trees for the other tests.
 import random
+import ./crop { Crop }
 import ./grades { Dollars, Grade, Grams }
 import ./tree { Branch, ClusterSize, Description, Growth, Kilograms, Load, Tree }
 
@@ -106,4 +107,16 @@ pub fn varied(seed: u32) -> Description {
     grades: listed,
     branches,
   }
+}
+
+// Returns the crop with a random count on about half of the branches.
+pub fn any_thinning(tree: Tree, seed: u32) -> Crop {
+  var rng = random.new(seed), thinned = Crop.fullest(tree)
+  for at in 0..tree.branches.size {
+    if rng.chance(0.5) {
+      thinned = thinned.keeping(tree, at, rng.between(0, crop.capacity(tree, at)))
+    }
+  }
+
+  thinned
 }

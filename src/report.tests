@@ -1,4 +1,5 @@
-import ./orchard { branch, describe }
+import ./audit
+import ./orchard { any_thinning, branch, describe, varied }
 import ./tree { Branch }
 
 fn unthinned(branches: [Branch]) -> Text {
@@ -41,4 +42,21 @@ test "undersized fruit fills no trays, and a worthless crop is pointed out" {
   text = unthinned([branch("trunk", none, 0.0, List.filled(100, 2))])
   expect text.contains("Whole tree     200         2.00   0.00  $0.00\n")
   expect text.ends_with("No thinning was found that makes this crop worth anything.\n")
+}
+
+test "every cell follows from the description and the printed words" (
+  seed: u32,
+  thinning_seed: u32,
+) {
+  tree = Tree(varied(seed))
+  thinned = any_thinning(tree, thinning_seed)
+  full = Crop.fullest(tree)
+  text = write(tree, thinned, full)
+  _ = audit.check(varied(seed), text)
+
+  // The last line has the value that the other crop's own report would.
+  other = audit.check(varied(seed), write(tree, full, full))
+  expect text.ends_with(
+    if thinned.worth == 0 { "worth anything.\n" } else { "would be worth {other.value}.\n" }
+  )
 }
