@@ -96,6 +96,8 @@ pub spec fn is_on(parents: [Size], at: Int, limb: Int) -> Bool {
   at == limb or (parents.get(at) is some(parent) and parent < at and is_on(parents, parent, limb))
 }
 
+pub spec fn apple_count(crop: Crop) -> Int { crop.branches.sum(branch => branch.kept) }
+
 pub spec fn milligrams(branch: BranchCrop) -> Int {
   branch.clusters.sum(cluster => cluster.kept * cluster.apple.units)
 }
@@ -228,6 +230,8 @@ pub fn BranchCrop.weight(self) -> Grams {
 }
 
 pub fn BranchCrop.smallest_apple(self) -> Grams? {
+  claim if result is none { milligrams(self) == 0 }
+
   fullest = try @clusters.max_by(cluster => cluster.kept)
   if fullest.kept == 0 { none } else { fullest.apple }
 }

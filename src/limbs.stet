@@ -1,5 +1,5 @@
 // Keeps each limb within the weight that it can bear.
-import ./crop { Crop, is_crop_of }
+import ./crop { Crop, apple_count, is_crop_of }
 import ./grades { Grams }
 import ./tree { Tree }
 
@@ -23,7 +23,9 @@ pub proof fn no_limb_breaks(tree: Tree, borne: Crop, limb: Size) {
 // makes the rest heavier, all over the tree, so every limb is weighed again each time.
 pub fn lighten(tree: Tree, take start: Crop) -> Crop {
   proved require is_crop_of(tree, start)
+  claim terminates
   claim is_borne(tree, result)
+  claim apple_count(result) <= apple_count(old start)
 
   // A crop that the tree can bear is left alone.
   claim if is_borne(tree, old start) { result == old start }
@@ -31,6 +33,7 @@ pub fn lighten(tree: Tree, take start: Crop) -> Crop {
   var current = start
   while outermost_overloaded(tree, current) is some(limb) {
     invariant is_crop_of(tree, current)
+    decreases apple_count(current)
 
     current = pull_smallest(tree, current, limb) else panic("an overloaded limb has fruit")
   }
@@ -58,10 +61,27 @@ fn outermost_overloaded(tree: Tree, current: Crop) -> Size? {
 // limb is bare. Limb 0 is the whole tree.
 pub fn pull_smallest(tree: Tree, current: Crop, limb: Size) -> Crop? {
   proved require is_crop_of(tree, current)
-  claim if result is some(next) { is_crop_of(tree, next) }
+  claim if result is some(next) {
+    is_crop_of(tree, next) and 0 <= apple_count(next) == apple_count(current) - 1
+  }
+
+  // So an overloaded limb always has an apple to pull.
+  claim if result is none and limb < tree.branches.size { current.loads[limb] == 0 } by {
+    crop.load_is_all_fruit(tree, current.branches, current.loads, limb)
+  }
 
   var is_on_limb = List.filled(tree.branches.size, false), smallest: (Grams, Size)? = none
   for at in limb..tree.branches.size {
+    invariant every done in 0..is_on_limb.size {
+      is_on_limb[done] == (done < at and crop.is_on(tree.parents, done, limb))
+    }
+
+    invariant if smallest is none {
+      every done in 0..min(at, is_on_limb.size) {
+        not is_on_limb[done] or crop.milligrams(current.branches[done]) == 0
+      }
+    }
+
     is_on_limb[at] = at == limb or is_on_limb[tree.parents[at]]
     if not is_on_limb[at] { continue }
     apple = current.branches[at].smallest_apple() else continue

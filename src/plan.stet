@@ -17,8 +17,12 @@ pub fn least_thinned(tree: Tree) -> Crop {
 }
 
 pub fn choose(tree: Tree) -> Crop {
+  claim terminates
   claim is_borne(tree, result)
   claim result.worth >= least_thinned(tree).worth
+
+  // No apple is pulled beyond what the limits demand, unless the crop is then worth more.
+  claim result.worth > least_thinned(tree).worth or result == least_thinned(tree)
 
   // No other count on any one branch would be worth more, if the tree could bear it.
   claim every at in 0..tree.branches.size {
@@ -31,6 +35,8 @@ pub fn choose(tree: Tree) -> Crop {
 
   var best = rearrange(tree, best_on_the_way_down(tree))
   loop {
+    decreases i128.max_value() - best.worth
+
     before = best.worth
     spec start = best
     for at in 0..tree.branches.size {
@@ -56,10 +62,12 @@ pub fn choose(tree: Tree) -> Crop {
 // So this pulls the smallest apple until the tree is bare, and returns the best crop on the way.
 fn best_on_the_way_down(tree: Tree) -> Crop {
   claim is_borne(tree, result)
-  claim result.worth >= least_thinned(tree).worth
+  claim result.worth > least_thinned(tree).worth or result == least_thinned(tree)
 
   var current = least_thinned(tree), best = current
   while limbs.pull_smallest(tree, current, 0) is some(next) {
+    decreases crop.apple_count(current)
+
     current = limbs.lighten(tree, next)
     if current.worth > best.worth { best = current }
   }
@@ -72,7 +80,8 @@ fn best_on_the_way_down(tree: Tree) -> Crop {
 // apple's worth to nothing. Its seed is fixed, so that a tree always gets the same plan.
 fn rearrange(tree: Tree, start: Crop) -> Crop {
   proved require is_borne(tree, start)
-  claim is_borne(tree, result) and result.worth >= start.worth
+  claim is_borne(tree, result)
+  claim result.worth > start.worth or result == start
 
   var fruiting = List<Size>()
   for at in 0..tree.branches.size {
