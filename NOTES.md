@@ -1,6 +1,10 @@
 # Notes
 
 ## Open questions
+- May a plan be uneven, if that pays? Rule 6 and the even spread can disagree. On one small tree
+  (in src/plan.tests) the plan leaves clusters of 2, 2 and 1, and pulling the single would earn 3.8%
+  more, by lifting other apples over a grade's edge. The even spread wins today, since it keeps the
+  instructions simple. So rule 6 is only kept for an apple that's pulled from a fullest cluster.
 - SPEC.md gives no growth model and no figures. The model here is a common one (sugar flows down a
   gradient through the wood, to fruit that saturate), but nobody has fitted it to an orchard. Can
   the manager supply last season's harvest weights to check it against?

@@ -1,4 +1,6 @@
 import random
+import ./grades { Grams }
+import ./model
 import ./orchard { DrawnTree, branch, describe }
 import ./tree { Branch, Description }
 
@@ -36,6 +38,31 @@ test "a branch that's cut off from the rest settles for the grade that it can re
   tree = Tree(describe([branch("trunk", none, 1.2, List.filled(20, 3)), starved]))
   expect choose(tree).worth > best_on_the_way_down(tree).worth
   expect choose(tree).worth == best_of_all(tree, Crop.fullest(tree), 0)
+}
+
+// On trees this small, the earlier stages leave nothing for the last one to find.
+test "the last stage finds a branch's best count, from too many apples or too few" {
+  tree = Tree(describe([branch("trunk", none, 0.3, List.filled(20, 4))]))
+  full = Crop.fullest(tree)
+  start = full.keeping(tree, 0, each(0, 40))
+  expect best_for_branch(tree, start, 0).worth == best_of_all(tree, full, 0)
+}
+
+// This is the example for the first open question in NOTES.md.
+test "the spread stays even, on a tree where pulling a single from beside doubles would pay" {
+  described = describe([
+    branch("trunk", none, 0.67, [1, 1, 1, 1, 1, 1]),
+    branch("side", "trunk", 0.0, [2, 2, 2]),
+  ])
+  tree = Tree(described)
+  chosen = choose(tree)
+  expect chosen.branches[1].clusters.map(cluster => Int(cluster.kept)) == [2, 2, 1]
+  expect chosen.branches[0].kept == 6 and chosen.worth == best_of_all(tree, Crop.fullest(tree), 0)
+
+  grams = model.apple_grams(described, [[1, 1, 1, 1, 1, 1], [2, 2, 0]])
+  worth =
+    grams.map(own => tree.grades.worth(Grams.from_float(own[0], :half_up) else panic("finite")))
+  expect 6 * worth[0] + 4 * worth[1] > chosen.worth
 }
 
 test "any tree gets a plan, which is never above the best of all" (drawn: DrawnTree) {
