@@ -8,6 +8,7 @@ import subprocess
 from pathlib import Path
 
 EXAMPLE = Path(__file__).parent.parent / "examples" / "young-tree.json"
+SUGAR_FRACTION = 0.15  # the default
 rng = random.Random(1)
 
 
@@ -42,6 +43,17 @@ def check(branches):
     kept = sum(int(row[2]) for row in work[:-1])
     assert kept == int(work[-1][2]) == sum(int(row[1]) for row in grades[:-1]) > 0
     assert grades[-2][0] == "undersized" and grades[-2][3:] == ["0.00", "$0.00"]
+
+    # Each printed figure may be half a hundredth out.
+    for column in (2, 3, 4):
+        *rows, total = [float(row[column].lstrip("$")) for row in grades]
+        assert abs(sum(rows) - total) <= 0.005 * len(grades), grades
+    assert grades[-1][2] == sizes[0][3]
+
+    growth = tree["growth"]
+    gained_grams = (float(grades[-1][2]) - 0.005) * 1000 - kept * growth["fruitlet_grams"]
+    daily_sugar = sum(given["leaf_m2"] for given in branches) * growth["leaf_sugar_grams_per_m2_day"]
+    assert gained_grams * SUGAR_FRACTION <= daily_sugar * growth["days_to_harvest"]
 
 
 # A bush of 300 branches, a chain of 200, and a whole tree that's described as one weak branch.
