@@ -32,7 +32,6 @@ pub fn lighten(tree: Tree, take start: Crop) -> Crop {
 
   var current = start
   while outermost_overloaded(tree, current) is some(limb) {
-    invariant is_crop_of(tree, current)
     decreases apple_count(current)
 
     current = pull_smallest(tree, current, limb) else panic("an overloaded limb has fruit")

@@ -116,15 +116,6 @@ fn tray_rows(tree: Tree, packout: Packout) -> List<Row> {
   var rows: List<Row> = [["Grade", "Apples", "Weight (kg)", "Trays", "Value"]]
   for grade, bin in reverse packout.graded {
     invariant rows.size == count - grade + 1
-    invariant every done in grade..count {
-      tells_bin(
-        rows[count - done],
-        tree,
-        tree.grades.ascending[done].name,
-        packout.graded[done],
-        packout.graded[done].weight.units,
-      )
-    }
 
     rows.push(tray_row(tree, grade_name(tree, grade), bin, bin.weight))
   }

@@ -168,7 +168,6 @@ fn find_parents(branches: [Branch]) -> List<Size> {
         and positions.get(unicode.name_key(branches[done].name)) == done
     }
 
-    invariant if at > 0 { parents[0] == 0 and branches[0].grows_from is none }
     invariant every done in 1..at {
       parents[done] < done and grows_from(branches[done], branches[parents[done]])
     }

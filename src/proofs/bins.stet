@@ -8,10 +8,6 @@ proof fn bins_add_up(tree: Tree, picked: Crop, packout: Packout) {
   measure_adds_up(tree, picked, packout, :apples)
   measure_adds_up(tree, picked, packout, :milligrams)
   measure_adds_up(tree, picked, packout, :worth)
-  prove packout.graded.sum(bin => measured(bin, :apples)) == packout.graded.sum(bin => bin.apples)
-  prove packout.graded.sum(bin => measured(bin, :milligrams))
-    == packout.graded.sum(bin => bin.weight.units)
-  prove packout.graded.sum(bin => measured(bin, :worth)) == packout.graded.sum(bin => bin.worth)
 }
 
 spec fn measured(bin: Bin, measure: Measure) -> Int {

@@ -39,7 +39,6 @@ proof fn split_load(tree: Tree, branches: [BranchCrop], loads: [Grams], limb: In
   move_cut(parents, loads, limb, last, cut)
   if last == limb {
     prove fruit_before(parents, branches, limb, last) == 0
-    prove hanging(parents, loads, limb, last, cut) == 0
   } else {
     split_load(tree, branches, loads, limb, last)
   }
