@@ -31,6 +31,9 @@ fn main() -> u8 {
   // All of it is printed, and nothing else, or the exit code says otherwise.
   claim every report.write returned output { result != 0 or io.printed() == output }
 
+  // Only --help succeeds without a report.
+  claim if result == 0 { report.write called or cli.report called }
+
   options = cli.read<Options>("thin") catch e { return cli.report(e) }
   input = io.reader_or_stdin(options.file.path()).read_all() catch e {
     return report_error(2, "{e}")
