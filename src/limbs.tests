@@ -1,4 +1,4 @@
-import ./orchard { DrawnTree, branch, describe }
+import ./orchard { DrawnTree, any_thinning, branch, describe, varied }
 import ./tree { Branch, Load }
 
 fn kept_once_lightened(branches: [Branch]) -> List<Int> {
@@ -37,4 +37,22 @@ test "any tree can be lightened" (drawn: DrawnTree) {
   for limb, load in lighten(tree, Crop.fullest(tree)).loads {
     expect F64(load) <= F64(tree.branches[limb].max_load_kg) * 1_000.0 + 1e-6
   }
+}
+
+test "the apple that's pulled is the smallest on the tree" (seed: u32, thinning_seed: u32) {
+  tree = Tree(varied(seed))
+  before = any_thinning(tree, thinning_seed)
+  after = pull_smallest(tree, before, 0) else {
+    expect before.loads[0] == 0
+    return
+  }
+
+  all_clusters = before.branches.flat_map(own => own.clusters)
+  smallest = all_clusters.filter(cluster => cluster.kept > 0).map(cluster => cluster.apple).min()
+  var pulled = List<grades.AppleWeight>()
+  for at, cluster in after.branches.flat_map(own => own.clusters) {
+    if cluster.kept != all_clusters[at].kept { pulled.push(all_clusters[at].apple) }
+  }
+
+  expect pulled.size == 1 and pulled[0] == smallest
 }
