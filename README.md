@@ -57,23 +57,51 @@ way. Then it tries changing several branches at once, and last, every count on e
 always gets the same plan. One of 100 branches takes about half a second, and one of 3,000 a minute.
 
 ## What's proved, and what's tested
-**Proved** of the chosen plan, whenever there is one:
+The proofs cover every run that ends in a plan. They don't show that a run never panics.
+
+**Proved of the tree,** once its JSON has been read:
+- It has the figures that were described, and each branch is linked to the one that it names.
+- It's accepted if it has grades that start at different weights, and branches that form one tree.
+
+**Proved of the chosen plan:**
 - On every branch, the apples kept and pulled add up exactly to the starting count.
 - No cluster keeps more than the grower's maximum, or more apples than it has.
-- No limb's predicted load, with all that grows from it, is over its limit.
+- The spread is even: no cluster keeps two more than another, unless that one keeps all that it has.
+- Each apple's weight is the one that the model gives for this plan's counts on the whole tree. That
+  the model computes the right weight is only tested.
+- The predicted weight of all the apples on a limb and beyond it is within that limb's limit.
 - An apple that's predicted below the smallest grade is valued at nothing. Any other is valued by
   weight, at the price of the largest grade that it reaches.
-- The crop is worth at least as much as the lightly thinned one in the report's last line.
-- No other count on any one branch, spread evenly over its clusters, is both bearable and worth more.
+- The plan is the lightly thinned one in the report's last line, or else is worth more than that.
+- No other count on any one branch, spread evenly over its clusters, is both bearable and worth
+  more. An uneven spread can be (see NOTES.md).
+- The search ends.
+
+**Proved of the report:**
+- Each branch's instruction can be obeyed. Whichever clusters the worker chooses, it leaves the
+  planned number of apples, and the planned numbers of singles, doubles and so on. This is proved of
+  the kind of instruction and its numbers. Putting those into English is only tested.
+- Each grade's row counts just the apples in that grade. Before rounding, those rows and the
+  undersized one add up to the whole tree's apples, weight and value. Undersized fruit fills no trays.
+- The cells for apples, keep, pull, load, limit, weight, trays and value show the plan's numbers, in
+  the right row, and to the nearest hundredth if they're rounded.
+- The report is written for the plan that was chosen for the tree that was read. If the command then
+  exits with 0, it has printed all of that report.
 
 **Only tested:**
-- The predicted weights: that sugar balances on every branch, and that small cases match figures
-  that were worked out by hand. They haven't been compared with a real harvest.
-- Reading the description, which includes linking each branch to the one that it grows from.
-- The printed tables, the trays and dollars, the even spread, and that following an instruction
-  leaves the planned apples.
-- That the search ends, and how near it comes to the very best plan, which it may miss. On 100 small
-  trees, it's within 3% of an exhaustive search on each, and within 0.3% on average.
+- The model's weights. On generated trees in which every figure varies, they match a second solver's
+  to the milligram (src/model.tests), and three cases match figures that were worked out by hand.
+  They haven't been compared with a real harvest.
+- That the fruit gets no more sugar than the sunlit leaves supply, allowing half a milligram an apple
+  for rounding. The tests include starving trees, whose fruit takes 99% of it or more.
+- Reading the JSON, its defaults and ranges, and which spellings of a name count as the same.
+- The instructions' wording, the Size and Grade columns of the branches' table, the headings, the
+  layout and the last line. On generated trees, a simulated worker follows the printed words, and
+  every cell is worked out again from what that leaves (src/audit.tests).
+- That it's the smallest apples that are pulled first. The lightly thinned crop is found that way,
+  and may not be the fullest that the limbs could bear.
+- How near the search comes to the best evenly spread plan, which it may miss. On 100 small trees,
+  it's within 3% of an exhaustive search on each, and within 0.3% on average.
 
 **Checked on every run:** that the sugar levels settle, and that no apple shrinks or passes full
 size. Otherwise the program stops, and prints no plan.
