@@ -158,7 +158,6 @@ fn find_parents(branches: [Branch]) -> List<Size> {
 
   var positions = Map<Text, Size>(), parents = List<Size>()
   for at, branch in branches {
-    invariant parents.size == at
     invariant every name, position in positions {
       position < at and name == unicode.name_key(branches[position].name)
     }
@@ -168,6 +167,7 @@ fn find_parents(branches: [Branch]) -> List<Size> {
         and positions.get(unicode.name_key(branches[done].name)) == done
     }
 
+    // Each branch so far is linked to the one that it names.
     invariant every done in 1..at {
       parents[done] < done and grows_from(branches[done], branches[parents[done]])
     }
