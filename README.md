@@ -61,7 +61,8 @@ The proofs cover every run that ends in a plan. They don't show that a run never
 
 **Proved of the tree,** once its JSON has been read:
 - It has the figures that were described, and each branch is linked to the one that it names.
-- It's accepted if it has grades that start at different weights, and branches that form one tree.
+- It's accepted if its grades start at different weights, and its branches have names of their own
+  and form one tree, listed from the trunk out.
 
 **Proved of the chosen plan:**
 - On every branch, the apples kept and pulled add up exactly to the starting count.
@@ -82,7 +83,8 @@ The proofs cover every run that ends in a plan. They don't show that a run never
   planned number of apples, and the planned numbers of singles, doubles and so on. This is proved of
   the kind of instruction and its numbers. Putting those into English is only tested.
 - Each grade's row counts just the apples in that grade. Before rounding, those rows and the
-  undersized one add up to the whole tree's apples, weight and value. Undersized fruit fills no trays.
+  undersized one add up to the whole tree's apples, weight and value.
+- Undersized fruit fills no trays.
 - The cells for apples, keep, pull, load, limit, weight, trays and value show the plan's numbers, in
   the right row, and to the nearest hundredth if they're rounded.
 - The report is written for the plan that was chosen for the tree that was read. If the command then
@@ -92,12 +94,12 @@ The proofs cover every run that ends in a plan. They don't show that a run never
 - The model's weights. On generated trees in which every figure varies, they match a second solver's
   to the milligram (src/model.tests), and three cases match figures that were worked out by hand.
   They haven't been compared with a real harvest.
-- That the fruit gets no more sugar than the sunlit leaves supply, allowing half a milligram an apple
-  for rounding. The tests include starving trees, whose fruit takes 99% of it or more.
+- That the fruit gets no more sugar than the sunlit leaves supply, allowing half a milligram an
+  apple for rounding. The tests include starving trees, whose fruit takes 99% of it or more.
 - Reading the JSON, its defaults and ranges, and which spellings of a name count as the same.
 - The instructions' wording, the Size and Grade columns of the branches' table, the headings, the
-  layout and the last line. On generated trees, a simulated worker follows the printed words, and
-  every cell is worked out again from what that leaves (src/audit.tests).
+  last line, and joining the rows into one report. On generated trees, a simulated worker follows
+  the printed words, and every cell is worked out again from what that leaves (src/audit.tests).
 - That it's the smallest apples that are pulled first. The lightly thinned crop is found that way,
   and may not be the fullest that the limbs could bear.
 - How near the search comes to the best evenly spread plan, which it may miss. On 100 small trees,
