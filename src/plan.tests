@@ -1,5 +1,5 @@
 import random
-import ./grades { Grams }
+import ./grades { Grade, Grams }
 import ./model
 import ./orchard { DrawnTree, branch, describe }
 import ./tree { Branch, Description }
@@ -38,6 +38,21 @@ test "a branch that's cut off from the rest settles for the grade that it can re
   tree = Tree(describe([branch("trunk", none, 1.2, List.filled(20, 3)), starved]))
   expect choose(tree).worth > best_on_the_way_down(tree).worth
   expect choose(tree).worth == best_of_all(tree, Crop.fullest(tree), 0)
+}
+
+test "a weak tree's crop is crowded onto one branch, if that saves it from being oversized" {
+  usual = describe([
+    branch("trunk", none, 0.0, [], 10),
+    branch("north", "trunk", 3.0, List.filled(30, 1)),
+    branch("south", "trunk", 3.0, List.filled(30, 1)),
+    branch("shaded", "trunk", 0.0, List.filled(30, 2)),
+  ])
+  oversized = Grade { name: "oversized", from_grams: 200, price_per_tray: 9 }
+  tree = Tree(Description { ..usual, grades: usual.grades + [oversized] })
+
+  crowded = Crop.fullest(tree).keeping(tree, 1, 0).keeping(tree, 2, 0)
+  expect limbs.can_bear(tree, crowded)
+  expect choose(tree).worth >= crowded.worth
 }
 
 // On trees this small, the earlier stages leave nothing for the last one to find.
