@@ -1,5 +1,5 @@
 import random
-import ./grades { Grade, Grams }
+import ./grades { Dollars, Grade, Grams }
 import ./model
 import ./orchard { DrawnTree, branch, describe }
 import ./tree { Branch, Description }
@@ -106,6 +106,60 @@ test "on 100 small trees, the plans come close to the best of all" {
   }
 
   expect total_shortfall / 100.0 < 0.003
+}
+
+// These trees are too large to search in full, so each is built around a plan that's known.
+test "on 40 trees whose prices rise and fall, no plan is far behind a known one" {
+  set_time_limit(120s)
+  seed = each(0..40)
+  (sample, known) = tree_with_known_plan(seed)
+  expect limbs.can_bear(sample, known)
+  expect choose(sample).worth * 100 >= known.worth * 97
+}
+
+// Draws a thinning, and then limits that it meets and a markdown that it just escapes.
+fn tree_with_known_plan(seed: Int) -> (Tree, Crop) {
+  var rng = random.new(seed), branches: List<Branch> = [branch("0", none, 0.0, [])]
+  for at in 1..=rng.between(4, 8) {
+    clusters = List.filled_by(rng.between(6, 18), _ => tree.ClusterSize(rng.between(1, 5)))
+    leaf_m2 = F64(clusters.size) * (0.02 + 0.08 * rng.float())
+    made = branch("{at}", "{rng.below(at)}", leaf_m2, clusters)
+    branches.push(Branch { ..made, diameter_mm: F64(rng.between(8, 25)) })
+  }
+
+  unlimited = Tree(describe(branches))
+  counts = List.filled_by(branches.size, at => {
+    if rng.chance(0.5) { 0 } else { max(crop.capacity(unlimited, at) - rng.below(10), 0) }
+  })
+
+  known = with_counts(unlimited, counts)
+  for at, load in known.loads {
+    spare_grams = rng.between(1, if at == 0 { 200 } else { 3_000 })
+    branches[at].max_load_kg = tree.Kilograms.units(load.units / 1_000 + spare_grams)
+  }
+
+  var described = describe(branches)
+  for edit grade in described.grades {
+    grade.price_per_tray = Dollars.units(rng.between(1_500, 4_000))
+  }
+
+  fruiting = known.branches.flat_map(own => own.clusters).filter(cluster => cluster.kept > 0)
+  if fruiting.map(cluster => cluster.apple).max() is some(largest) {
+    described.grades.push(Grade {
+      name: "oversized",
+      from_grams: largest + Grams.units(rng.between(1, 10_000)),
+      price_per_tray: Dollars.units(rng.below(2_500)),
+    })
+  }
+
+  sample = Tree(described)
+  (sample, with_counts(sample, counts))
+}
+
+fn with_counts(tree: Tree, counts: [Int]) -> Crop {
+  var thinned = Crop.fullest(tree)
+  for at, keep in counts { thinned = thinned.keeping(tree, at, keep) }
+  thinned
 }
 
 // Tries every count on every branch from `at` on.
