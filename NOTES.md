@@ -5,6 +5,9 @@
   (in src/plan.tests) the plan leaves clusters of 2, 2 and 1, and pulling the single would earn 3.8%
   more, by lifting other apples over a grade's edge. The even spread wins today, since it keeps the
   instructions simple. So rule 6 is only kept for an apple that's pulled from a fullest cluster.
+- Is a longer search wanted, where larger fruit can fetch less? With such prices and weak limbs, a
+  separate, slower search beat the plan by over 3% on 14 of 1,264 generated trees. The worst plan
+  earned 45% of what it found. Where prices rose with size, no plan of 632 was over 1.1% behind.
 - SPEC.md gives no growth model and no figures. The model here is a common one (sugar flows down a
   gradient through the wood, to fruit that saturate), but nobody has fitted it to an orchard. Can
   the manager supply last season's harvest weights to check it against?

@@ -53,8 +53,10 @@ Each branch is a pool of sap. Leaves fill it, fruit drain it, and sugar flows th
 fuller pools to emptier ones. The steady levels set each apple's weight (src/sugar.stet).
 
 The search (src/plan.stet) pulls the smallest apple again and again, and takes the best crop on the
-way. Then it tries changing several branches at once, and last, every count on each branch. A tree
-always gets the same plan. One of 100 branches takes about half a second, and one of 3,000 a minute.
+way. Then it tries changing several branches at once, from that crop and from some that are crowded
+onto a few branches, which can pay if large fruit is marked down. Last, it tries every count on each
+branch. A tree always gets the same plan. One of 100 branches takes about a second, and one of 3,000
+a minute or two.
 
 ## What's proved, and what's tested
 The proofs cover every run that ends in a plan. They don't show that a run never panics.
@@ -102,8 +104,10 @@ The proofs cover every run that ends in a plan. They don't show that a run never
   the printed words, and every cell is worked out again from what that leaves (src/audit.tests).
 - That it's the smallest apples that are pulled first. The lightly thinned crop is found that way,
   and may not be the fullest that the limbs could bear.
-- How near the search comes to the best evenly spread plan, which it may miss. On 100 small trees,
-  it's within 3% of an exhaustive search on each, and within 0.3% on average.
+- How near the search comes to the best evenly spread plan, which it may miss. On 100 small trees
+  whose prices rise with size, it's within 3% of an exhaustive search on each, and within 0.3% on
+  average. On 40 larger ones with a markdown for oversized fruit, it's at most 3% behind a known
+  plan. With such prices and weak limbs, it can still miss by far more (see NOTES.md).
 
 **Checked on every run:** that the sugar levels settle, and that no apple shrinks or passes full
 size. Otherwise the program stops, and prints no plan.

@@ -19,9 +19,13 @@ pub proof fn no_limb_breaks(tree: Tree, borne: Crop, limb: Size) {
   crop.load_is_all_fruit(tree, borne.branches, borne.loads, limb)
 }
 
-// Pulls the smallest apples off overloaded limbs until none is overloaded. Each one that's pulled
-// makes the rest heavier, all over the tree, so every limb is weighed again each time.
-pub fn lighten(tree: Tree, take start: Crop) -> Crop {
+// Which branch loses an apple next. Pulling the smallest evens out the sizes, and pulling the
+// largest crowds the crop onto a few branches, where it stays small.
+pub type Order = smallest_first | largest_first
+
+// Pulls apples off overloaded limbs until none is overloaded. Each one that's pulled makes the rest
+// heavier, all over the tree, so every limb is weighed again each time.
+pub fn lighten(tree: Tree, take start: Crop, order: Order = :smallest_first) -> Crop {
   proved require is_crop_of(tree, start)
   claim terminates
   claim is_borne(tree, result)
@@ -34,7 +38,7 @@ pub fn lighten(tree: Tree, take start: Crop) -> Crop {
   while outermost_overloaded(tree, current) is some(limb) {
     decreases apple_count(current)
 
-    current = pull_smallest(tree, current, limb) else panic("an overloaded limb has fruit")
+    current = pull_one(tree, current, limb, order) else panic("an overloaded limb has fruit")
   }
 
   current
@@ -56,9 +60,9 @@ fn outermost_overloaded(tree: Tree, current: Crop) -> Size? {
   none
 }
 
-// Returns the crop without the smallest apple on a limb or on what grows from it, or none if the
-// limb is bare. Limb 0 is the whole tree.
-pub fn pull_smallest(tree: Tree, current: Crop, limb: Size) -> Crop? {
+// Returns the crop with one apple fewer on a limb or on what grows from it, or none if the limb is
+// bare. Limb 0 is the whole tree. Each branch offers its smallest apple, and `order` picks one.
+pub fn pull_one(tree: Tree, current: Crop, limb: Size, order: Order) -> Crop? {
   proved require is_crop_of(tree, current)
   claim if result is some(next) {
     is_crop_of(tree, next) and 0 <= apple_count(next) == apple_count(current) - 1
@@ -69,13 +73,13 @@ pub fn pull_smallest(tree: Tree, current: Crop, limb: Size) -> Crop? {
     crop.load_is_all_fruit(tree, current.branches, current.loads, limb)
   }
 
-  var is_on_limb = List.filled(tree.branches.size, false), smallest: (Grams, Size)? = none
+  var is_on_limb = List.filled(tree.branches.size, false), chosen: (Grams, Size)? = none
   for at in limb..tree.branches.size {
     invariant every done in 0..is_on_limb.size {
       is_on_limb[done] == (done < at and crop.is_on(tree.parents, done, limb))
     }
 
-    invariant if smallest is none {
+    invariant if chosen is none {
       every done in 0..min(at, is_on_limb.size) {
         not is_on_limb[done] or crop.milligrams(current.branches[done]) == 0
       }
@@ -84,10 +88,17 @@ pub fn pull_smallest(tree: Tree, current: Crop, limb: Size) -> Crop? {
     is_on_limb[at] = at == limb or is_on_limb[tree.parents[at]]
     if not is_on_limb[at] { continue }
     apple = current.branches[at].smallest_apple() else continue
-    if smallest is some((lightest, _)) and lightest <= apple { continue }
-    smallest = (apple, at)
+    if chosen is some((other, _)) and not goes_before(order, apple, other) { continue }
+    chosen = (apple, at)
   }
 
-  (_, at) = try smallest
+  (_, at) = try chosen
   current.keeping(tree, at, current.branches[at].kept - 1)
+}
+
+fn goes_before(order: Order, apple: Grams, other: Grams) -> Bool {
+  match order {
+    :smallest_first => apple < other
+    :largest_first => apple > other
+  }
 }

@@ -32,9 +32,20 @@ test "lightening one limb can overload another, which is then lightened too" {
   expect kept_once_lightened(branches) == [0, 0, 2]
 }
 
+test "the order decides which of two branches makes room" {
+  tree = Tree(describe([
+    branch("trunk", none, 0.0, [], 1.7),
+    branch("singles", "trunk", 9.0, [1, 1, 1, 1]),
+    branch("doubles", "trunk", 9.0, [2, 2]),
+  ]))
+  full = Crop.fullest(tree)
+  expect lighten(tree, full, :smallest_first).branches.map(own => own.kept) == [0, 4, 2]
+  expect lighten(tree, full, :largest_first).branches.map(own => own.kept) == [0, 2, 4]
+}
+
 test "any tree can be lightened" (drawn: DrawnTree) {
   tree = drawn.tree()
-  for limb, load in lighten(tree, Crop.fullest(tree)).loads {
+  for limb, load in lighten(tree, Crop.fullest(tree), each(Order.all)).loads {
     expect F64(load) <= F64(tree.branches[limb].max_load_kg) * 1_000.0 + 1e-6
   }
 }
@@ -42,7 +53,7 @@ test "any tree can be lightened" (drawn: DrawnTree) {
 test "the apple that's pulled is the smallest on the tree" (seed: u32, thinning_seed: u32) {
   tree = Tree(varied(seed))
   before = any_thinning(tree, thinning_seed)
-  after = pull_smallest(tree, before, 0) else {
+  after = pull_one(tree, before, 0, :smallest_first) else {
     expect before.loads[0] == 0
     return
   }

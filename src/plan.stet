@@ -1,12 +1,14 @@
 // Chooses which apples to remove.
 import random
 import ./crop { Crop, is_crop_of }
-import ./limbs { is_borne }
+import ./limbs { Order, is_borne }
 import ./tree { Tree }
 
 const trials_per_apple = 500
 const max_trials = 20_000
-const max_reach = 6  // the most apples that one change puts back or pulls
+const usual_reach = 6  // the most apples that a small change puts back or pulls
+const crowded_starts = 6
+const crowded_share = 5  // Each crowded start gets a fifth of the trials.
 
 // Returns the crop if apples are only pulled for the cluster maximum and the limbs' strength.
 pub fn least_thinned(tree: Tree) -> Crop {
@@ -33,7 +35,7 @@ pub fn choose(tree: Tree) -> Crop {
     }
   }
 
-  var best = rearrange(tree, best_on_the_way_down(tree))
+  var best = best_of_all_starts(tree)
   loop {
     decreases i128.max_value() - best.worth
 
@@ -58,6 +60,31 @@ pub fn choose(tree: Tree) -> Crop {
   }
 }
 
+// If larger fruit can fetch less, the best plan may crowd the crop onto a few branches to keep it
+// small. No small change leads there from a crop of even sizes, so the search also starts from
+// crowded crops, with more and more of the branches bare.
+fn best_of_all_starts(tree: Tree) -> Crop {
+  claim is_borne(tree, result)
+  claim result.worth > least_thinned(tree).worth or result == least_thinned(tree)
+
+  full = Crop.fullest(tree)
+  trials = min(trials_per_apple * full.branches.sum(branch => branch.kept), max_trials)
+  var rng = random.new(0)  // The seed is fixed, so that a tree always gets the same plan.
+  var best = rearrange(tree, best_on_the_way_down(tree), :smallest_first, trials, edit rng)
+  for round in 0..crowded_starts {
+    var start = copy full
+    for at in 0..tree.branches.size {
+      if rng.below(crowded_starts) < round { start = start.keeping(tree, at, 0) }
+    }
+
+    start = limbs.lighten(tree, start, :largest_first)
+    candidate = rearrange(tree, start, :largest_first, trials / crowded_share, edit rng)
+    if candidate.worth > best.worth { best = candidate }
+  }
+
+  best
+}
+
 // Prices jump from grade to grade, so a crop's value can stay flat or dip before it rises again.
 // So this pulls the smallest apple until the tree is bare, and returns the best crop on the way.
 fn best_on_the_way_down(tree: Tree) -> Crop {
@@ -65,7 +92,7 @@ fn best_on_the_way_down(tree: Tree) -> Crop {
   claim result.worth > least_thinned(tree).worth or result == least_thinned(tree)
 
   var current = least_thinned(tree), best = current
-  while limbs.pull_smallest(tree, current, 0) is some(next) {
+  while limbs.pull_one(tree, current, 0, :smallest_first) is some(next) {
     decreases crop.apple_count(current)
 
     current = limbs.lighten(tree, next)
@@ -77,8 +104,8 @@ fn best_on_the_way_down(tree: Tree) -> Crop {
 
 // Under a limb's limit, a better plan often needs several branches to change at once. So this
 // wanders among nearby plans, and may fall behind the best so far by a slack that shrinks from one
-// apple's worth to nothing. Its seed is fixed, so that a tree always gets the same plan.
-fn rearrange(tree: Tree, start: Crop) -> Crop {
+// apple's worth to nothing.
+fn rearrange(tree: Tree, start: Crop, order: Order, trials: Int, edit rng: random.Rng) -> Crop {
   proved require is_borne(tree, start)
   claim is_borne(tree, result)
   claim result.worth > start.worth or result == start
@@ -90,20 +117,22 @@ fn rearrange(tree: Tree, start: Crop) -> Crop {
 
   if fruiting.size < 2 { return start }
 
-  trials = min(trials_per_apple * fruiting.sum(at => crop.capacity(tree, at)), max_trials)
   apple_worth = start.worth / max(start.branches.sum(branch => branch.kept), 1)
-  var rng = random.new(0), current = copy start, best = copy start
+  var current = copy start, best = copy start
   for left in reverse 0..trials {
     var candidate = copy current
     for _ in 0..rng.between(1, 3) {
       at = fruiting[rng.below(fruiting.size)]
       kept = candidate.branches[at].kept
-      reach = rng.between(1, max_reach)
-      keep = rng.between(max(kept - reach, 0), min(kept + reach, crop.capacity(tree, at)))
+      most = crop.capacity(tree, at)
+
+      // A jump to any count is rare, since it can take that many pulls to lighten the tree again.
+      reach = if rng.below(most) == 0 { most } else { rng.between(1, usual_reach) }
+      keep = rng.between(max(kept - reach, 0), min(kept + reach, most))
       if keep != kept { candidate = candidate.keeping(tree, at, keep) }
     }
 
-    candidate = limbs.lighten(tree, candidate)
+    candidate = limbs.lighten(tree, candidate, order)
     if candidate.worth > best.worth { best = candidate }
     if candidate.worth >= best.worth - apple_worth * left / trials { current = candidate }
   }
