@@ -26,6 +26,12 @@ test "no work is asked for if no thinning would pay" {
   expect kept([branch("trunk", none, 0.0, [5, 1, 3])]) == [5]
 }
 
+test "small apples stay, if pulling one large one makes room for them all" {
+  // The trunk's three apples weigh about 260 g each, and the starved ones 10 g.
+  starved = Branch { ..branch("starved", "trunk", 0.0, [2, 2, 2]), diameter_mm: 0.001 }
+  expect kept([branch("trunk", none, 9.0, [1, 1, 1], 0.7), starved]) == [2, 6]
+}
+
 test "a tree may have no fruit, or be allowed none" {
   expect kept([branch("trunk", none, 1.0, [])]) == [0]
   young = Description { ..describe([branch("trunk", none, 1.0, [5, 3])]), max_per_cluster: 0 }
