@@ -15,7 +15,16 @@ pub fn least_thinned(tree: Tree) -> Crop {
   claim is_borne(tree, result)
   claim if is_borne(tree, Crop.fullest(tree)) { result == Crop.fullest(tree) }
 
+  // No apple is pulled that the limbs have room for.
+  claim every at in 0..tree.branches.size { not has_room(tree, result, at) }
+
   limbs.lighten(tree, Crop.fullest(tree))
+}
+
+// Whether a branch could keep one more apple, within the cluster maximum and every limb's limit.
+spec fn has_room(tree: Tree, current: Crop, at: Size) -> Bool {
+  kept = current.branches[at].kept
+  kept < crop.capacity(tree, at) and is_borne(tree, current.keeping(tree, at, kept + 1))
 }
 
 pub fn choose(tree: Tree) -> Crop {
