@@ -37,6 +37,8 @@
 - A limb's load is fruit alone, and may equal its limit. Undersized fruit counts toward it.
 - Undersized fruit fills no trays. Trays are for the one tree, so they come in hundredths.
 - The largest grade has no upper end. To mark down oversized fruit, add a grade at a lower price.
+- What the limits demand is found by pulling an overloaded limb's smallest apples, and then putting
+  apples back wherever there's room. That isn't always the fewest pulls.
 - If no thinning earns anything, only what the limits demand is pulled, and the last line says that
   the crop is worthless.
 - Weights are predicted to the milligram. Sizes are printed rounded down to a gram. Kilograms, trays

@@ -76,6 +76,7 @@ The proofs cover every run that ends in a plan. They don't show that a run never
 - An apple that's predicted below the smallest grade is valued at nothing. Any other is valued by
   weight, at the price of the largest grade that it reaches.
 - The plan is the lightly thinned one in the report's last line, or else is worth more than that.
+  In that crop, every limb is within its limit, and no branch has room for one more apple.
 - No other count on any one branch, spread evenly over its clusters, is both bearable and worth
   more. An uneven spread can be (see NOTES.md).
 - The search ends.
@@ -102,8 +103,8 @@ The proofs cover every run that ends in a plan. They don't show that a run never
 - The instructions' wording, the Size and Grade columns of the branches' table, the headings, the
   last line, and joining the rows into one report. On generated trees, a simulated worker follows
   the printed words, and every cell is worked out again from what that leaves (src/audit.tests).
-- That it's the smallest apples that are pulled first. The lightly thinned crop is found that way,
-  and may not be the fullest that the limbs could bear.
+- That the lightly thinned crop is found by pulling the smallest apples first. Pulling larger ones
+  could meet the limits with fewer pulls.
 - How near the search comes to the best evenly spread plan, which it may miss. On 100 small trees
   whose prices rise with size, it's within 3% of an exhaustive search on each, and within 0.3% on
   average. On 40 larger ones with a markdown for oversized fruit, it's at most 3% behind a known

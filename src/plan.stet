@@ -18,13 +18,49 @@ pub fn least_thinned(tree: Tree) -> Crop {
   // No apple is pulled that the limbs have room for.
   claim every at in 0..tree.branches.size { not has_room(tree, result, at) }
 
-  limbs.lighten(tree, Crop.fullest(tree))
+  // The last apple that's pulled off a limb may leave room for smaller ones that went before it.
+  var current = limbs.lighten(tree, Crop.fullest(tree))
+  loop {
+    decreases pulled_count(current)
+
+    var has_changed = false
+    spec start = current
+    for at in 0..tree.branches.size {
+      invariant is_borne(tree, current)
+      invariant if has_changed {
+        pulled_count(current) < pulled_count(start)
+      } else {
+        current == start and every done in 0..at { not has_room(tree, start, done) }
+      }
+
+      current = put_one_back(tree, current, at) else continue
+      has_changed = true
+    }
+
+    if not has_changed { return current }
+  }
 }
 
 // Whether a branch could keep one more apple, within the cluster maximum and every limb's limit.
 spec fn has_room(tree: Tree, current: Crop, at: Size) -> Bool {
   kept = current.branches[at].kept
   kept < crop.capacity(tree, at) and is_borne(tree, current.keeping(tree, at, kept + 1))
+}
+
+spec fn pulled_count(current: Crop) -> Int { current.branches.sum(branch => branch.pulled) }
+
+// Returns the crop with one more apple on a branch, or none if there's no room for it.
+fn put_one_back(tree: Tree, current: Crop, at: Size) -> Crop? {
+  proved require is_crop_of(tree, current) and at < tree.branches.size
+  claim (result is not none) == has_room(tree, current, at)
+  claim if result is some(next) {
+    is_borne(tree, next) and 0 <= pulled_count(next) < pulled_count(current)
+  }
+
+  kept = current.branches[at].kept
+  if kept >= crop.capacity(tree, at) { return none }
+  fuller = current.keeping(tree, at, kept + 1)
+  if limbs.can_bear(tree, fuller) { fuller } else { none }
 }
 
 pub fn choose(tree: Tree) -> Crop {
