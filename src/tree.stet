@@ -162,6 +162,7 @@ fn find_parents(branches: [Branch]) -> List<Size> {
       position < at and name == unicode.name_key(branches[position].name)
     }
 
+    // Each name so far leads to its own branch, so no two are the same.
     invariant every done in 0..at {
       not unicode.name_key(branches[done].name).is_empty()
         and positions.get(unicode.name_key(branches[done].name)) == done
