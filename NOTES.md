@@ -5,6 +5,9 @@
   (in src/plan.tests) the plan leaves clusters of 2, 2 and 1, and pulling the single would earn 3.8%
   more, by lifting other apples over a grade's edge. The even spread wins today, since it keeps the
   instructions simple. So rule 6 is only kept for an apple that's pulled from a fullest cluster.
+  A markdown for oversized fruit can raise the cost a lot. Take the example's figures, $10 a tray
+  from 245 g, and one branch with 2 m² of leaves, ten clusters of 4 and a limit of 2 kg. The plan
+  leaves seven oversized singles for $0.99, where four doubles would earn $3.68.
 - Is a longer search wanted, where larger fruit can fetch less? With such prices and weak limbs, a
   separate, slower search beat the plan by over 3% on 14 of 1,264 generated trees. The worst plan
   earned 45% of what it found. Where prices rose with size, no plan of 632 was over 1.1% behind.
@@ -18,8 +21,10 @@
 - "Removes fruit while the crop's value rises" would stop at once on a tree so crowded that every
   apple is undersized, since one apple fewer is still worth nothing. We took "the most valuable
   crop" as the aim, and look past such flat stretches.
-- Does labour cost anything? SPEC.md gives no cost for thinning or picking, so a plan that earns a
-  cent more wins, even if it's more work.
+- Does labour cost anything? SPEC.md gives no cost for thinning or picking, so a plan that earns
+  any more wins, even by less than a cent, however much more work it is.
+- Should the printed plan say that an instruction leaves out side branches? A worker who's told to
+  "strip the rest" of a limb has to know that those which grow from it have their own rows.
 
 ## Rules that must always hold
 1. On every branch, the apples kept and the apples pulled add up exactly to the starting count.
@@ -34,6 +39,8 @@
 ## Other rules
 - A branch's kept apples are spread evenly: no doubles until every cluster has a single, and so on.
   It doesn't matter which clusters get the extra ones.
+- The trunk's `length_m` and `diameter_mm` change nothing, since a branch's wood only joins it to
+  the one that it grows from.
 - A limb's load is fruit alone, and may equal its limit. Undersized fruit counts toward it.
 - Undersized fruit fills no trays. Trays are for the one tree, so they come in hundredths.
 - The largest grade has no upper end. To mark down oversized fruit, add a grade at a lower price.
@@ -44,7 +51,8 @@
 - Weights are predicted to the milligram. Sizes are printed rounded down to a gram. Kilograms, trays
   and dollars are rounded to the nearest hundredth, so a total can differ a little from its rows.
 - Branch names must differ, ignoring case and spaces at either end. Two grades can't start at the
-  same weight. A field that isn't known is refused, so that a misspelling is noticed.
+  same weight, but their names aren't checked. A field that isn't known is refused, so that a
+  misspelling is noticed.
 - Figures have ranges far beyond any real tree, such as 1 to 1,000 apples in a cluster and 10 kg for
   an apple, and a refusal gives the range. Weights take three decimal places, and prices two.
   There's no limit on the number of branches, clusters or grades.

@@ -78,7 +78,7 @@ The proofs cover every run that ends in a plan. They don't show that a run never
 - The plan is the lightly thinned one in the report's last line, or else is worth more than that.
   In that crop, every limb is within its limit, and no branch has room for one more apple.
 - No other count on any one branch, spread evenly over its clusters, is both bearable and worth
-  more. An uneven spread can be (see NOTES.md).
+  more. An uneven spread can be worth much more (see NOTES.md).
 - The search ends.
 
 **Proved of the report:**
