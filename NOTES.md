@@ -1,30 +1,29 @@
 # Notes
 
 ## Open questions
-- May a plan be uneven, if that pays? Rule 6 and the even spread can disagree. On one small tree
-  (in src/plan.tests) the plan leaves clusters of 2, 2 and 1, and pulling the single would earn 3.8%
-  more, by lifting other apples over a grade's edge. The even spread wins today, since it keeps the
-  instructions simple. So rule 6 is only kept for an apple that's pulled from a fullest cluster.
-  A markdown for oversized fruit can raise the cost a lot. Take the example's figures, $10 a tray
-  from 245 g, and one branch with 2 m² of leaves, ten clusters of 4 and a limit of 2 kg. The plan
-  leaves seven oversized singles for $0.99, where four doubles would earn $3.68.
-- Is a longer search wanted, where larger fruit can fetch less? With such prices and weak limbs, a
-  separate, slower search beat the plan by over 3% on 14 of 1,264 generated trees. The worst plan
-  earned 45% of what it found. Where prices rose with size, no plan of 632 was over 1.1% behind.
-- SPEC.md gives no growth model and no figures. The model here is a common one (sugar flows down a
-  gradient through the wood, to fruit that saturate), but nobody has fitted it to an orchard. Can
-  the manager supply last season's harvest weights to check it against?
-- Should sizes have a spread? SPEC.md values fruit by its predicted size, so each apple has one
-  weight, and the best plan often leaves apples just above a grade's edge, or a limb just under its
-  limit. In a real harvest some would land on the wrong side. For a margin, raise `from_grams` or
-  lower `max_load_kg`.
-- "Removes fruit while the crop's value rises" would stop at once on a tree so crowded that every
-  apple is undersized, since one apple fewer is still worth nothing. We took "the most valuable
-  crop" as the aim, and look past such flat stretches.
-- Does labour cost anything? SPEC.md gives no cost for thinning or picking, so a plan that earns
-  any more wins, even by less than a cent, however much more work it is.
 - Should the printed plan say that an instruction leaves out side branches? A worker who's told to
   "strip the rest" of a limb has to know that those which grow from it have their own rows.
+
+## Decided by the owner
+- The spread stays even. Doubles rub and shelter pests, so they aren't wanted on a branch that has
+  clusters stripped. That can cost money. On one small tree (in src/plan.tests) the plan leaves
+  clusters of 2, 2 and 1, and pulling the single would earn 3.8% more. A markdown for oversized
+  fruit can raise the cost a lot. Take the example's figures, $10 a tray from 245 g, and one branch
+  with 2 m² of leaves, ten clusters of 4 and a limit of 2 kg. The plan leaves seven oversized
+  singles for $0.99, where four doubles would earn $3.68.
+- No longer search is wanted. With marked-down prices and weak limbs, a separate, slower search beat
+  the plan by over 3% on 14 of 1,264 generated trees, and the worst plan earned 45% of what it
+  found. Where prices rose with size, no plan of 632 was over 1.1% behind.
+- The growth model stays. It's a common one (sugar flows down a gradient through the wood, to fruit
+  that saturate), and there are no harvest weights to check it against.
+- The search looks past stretches where the value is flat, as it is on a tree so crowded that every
+  apple is undersized.
+- Labour isn't costed, so any gain wins, even one of less than a cent.
+- Meeting the limits by pulling the smallest apples first is fine, though it isn't always the fewest
+  pulls.
+- A spread of sizes is wanted, but is left for a later ticket. Today each apple has one predicted
+  weight, and the best plan often leaves apples just above a grade's edge, or a limb just under its
+  limit. For a margin, raise `from_grams` or lower `max_load_kg`.
 
 ## Rules that must always hold
 1. On every branch, the apples kept and the apples pulled add up exactly to the starting count.
@@ -32,8 +31,9 @@
 3. No limb keeps more weight than it can bear, counting the branches that grow from it.
 4. An apple that's predicted below the smallest grade is valued at nothing.
 5. The fruit never gets more sugar than the leaves supply.
-6. Thinning beyond what the limits demand never loses the grower money, and it doesn't stop while
-   pulling one more apple would pay and the limbs could bear the result.
+6. Among plans that are evenly spread on each branch, thinning beyond what the limits demand never
+   loses the grower money. It doesn't stop while pulling one more apple would give another such
+   plan that's worth more, and that the limbs could bear.
 7. A worker who follows a branch's instruction leaves exactly the apples that the plan counted on.
 
 ## Other rules
@@ -45,7 +45,7 @@
 - Undersized fruit fills no trays. Trays are for the one tree, so they come in hundredths.
 - The largest grade has no upper end. To mark down oversized fruit, add a grade at a lower price.
 - What the limits demand is found by pulling an overloaded limb's smallest apples, and then putting
-  apples back wherever there's room. That isn't always the fewest pulls.
+  apples back wherever there's room.
 - If no thinning earns anything, only what the limits demand is pulled, and the last line says that
   the crop is worthless.
 - Weights are predicted to the milligram. Sizes are printed rounded down to a gram. Kilograms, trays

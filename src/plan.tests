@@ -69,7 +69,7 @@ test "the last stage finds a branch's best count, from too many apples or too fe
   expect best_for_branch(tree, start, 0).worth == best_of_all(tree, full, 0)
 }
 
-// This is the example for the first open question in NOTES.md.
+// The owner wants the even spread, even where it costs money (NOTES.md).
 test "the spread stays even, on a tree where pulling a single from beside doubles would pay" {
   described = describe([
     branch("trunk", none, 0.67, [1, 1, 1, 1, 1, 1]),
