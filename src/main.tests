@@ -3,7 +3,8 @@ import json
 import server/scenarios { CommandResult, run_command, start_command }
 import ./audit
 import ./grades { Grade }
-import ./orchard
+import ./orchard { branch }
+import ./tree { Branch, Description }
 
 const example: Str = embed "../examples/young-tree.json"
 const example_plan: Str = embed "../examples/young-tree.txt"
@@ -31,6 +32,164 @@ test "a worker who follows any printed plan gets its harvest, and breaks no limb
     expect result.exit_code == 0 and result.stderr == ""
     expect audit.check(described, result.stdout).is_borne
   })
+}
+
+// A tree with the example's growth figures, and two of its grades.
+fn sample_tree(name: Str, max_per_cluster: tree.MaxPerCluster, branches: [Branch]) -> Description {
+  usual = json.decode<Description>(example)
+  Description { ..usual, name, max_per_cluster, grades: usual.grades[1..3], branches }
+}
+
+fn expect_plan(described: Description, stdout: Str) {
+  with_tool(() => {
+    scenarios.write_file("tree.json", json.encode(described))
+    expect run_command("tree.json") == CommandResult { stdout }
+  })
+}
+
+fn shaded_limb() -> Description {
+  sample_tree("Shaded limb", 1, [
+    Branch { ..branch("trunk", none, 0.0, [], 20), diameter_mm: 50.0 },
+    Branch { ..branch("low limb", "trunk", 0.0, [3, 4], 10), diameter_mm: 5.0 },
+    Branch { ..branch("low tip", "low limb", 0.3, [4, 3, 5, 2, 3], 5), diameter_mm: 2.0 },
+  ])
+}
+
+test "a limb that's stripped says that its side branch isn't" with scenarios {
+  expect_plan(shaded_limb(), """
+    Thinning plan: Shaded limb
+
+    Branch      Apples  Keep  Pull  What to do
+    trunk            0     0     0  No fruit.
+    low limb         7     0     7  Pull off every apple. This does not cover its side branches.
+    low tip         17     5    12  Thin every cluster to 1.
+    Whole tree      24     5    19
+
+    Expected at harvest
+
+    Branch    Size (g)  Grade  Load (kg)  Limit (kg)
+    trunk            -  -           1.03       20.00
+    low limb         -  -           1.03       10.00
+    low tip        206  100s        1.03        5.00
+
+    Grade       Apples  Weight (kg)  Trays  Value
+    100s             5         1.03   0.06  $1.90
+    120s             0         0.00   0.00  $0.00
+    undersized       0         0.00   0.00  $0.00
+    Whole tree       5         1.03   0.06  $1.90
+
+    Thinned only to the cluster maximum and the limbs' limits, it would be worth $1.86.
+
+    """)
+}
+
+test "a trunk that's left as it is says where that stops, even past a bare limb" with scenarios {
+  described = sample_tree("Through a bare limb", 2, [
+    Branch { ..branch("trunk", none, 0.3, [1, 1], 20), diameter_mm: 50.0 },
+    Branch { ..branch("leader", "trunk", 0.1, [], 10), diameter_mm: 16.0 },
+    Branch { ..branch("top", "leader", 0.3, [4, 3, 5], 5), diameter_mm: 16.0 },
+  ])
+  expect_plan(described, """
+    Thinning plan: Through a bare limb
+
+    Branch      Apples  Keep  Pull  What to do
+    trunk            2     2     0  Leave it as it is. This does not cover its side branches.
+    leader           0     0     0  No fruit.
+    top             12     6     6  Thin every cluster to 2.
+    Whole tree      14     8     6
+
+    Expected at harvest
+
+    Branch  Size (g)  Grade  Load (kg)  Limit (kg)
+    trunk        237  100s        1.77       20.00
+    leader         -  -           1.30       10.00
+    top          216  100s        1.30        5.00
+
+    Grade       Apples  Weight (kg)  Trays  Value
+    100s             8         1.77   0.10  $3.25
+    120s             0         0.00   0.00  $0.00
+    undersized       0         0.00   0.00  $0.00
+    Whole tree       8         1.77   0.10  $3.25
+
+    Thinned only to the cluster maximum and the limbs' limits, it would be worth $3.25.
+
+    """)
+}
+
+test "bare side shoots aren't mentioned, and a grade may share a branch's name" with scenarios {
+  var described = sample_tree("Bare side shoots", 1, [
+    Branch { ..branch("trunk", none, 0.0, [], 20), diameter_mm: 50.0 },
+    Branch { ..branch("north", "trunk", 0.3, [3, 4, 2], 10), diameter_mm: 16.0 },
+    Branch { ..branch("north shoot", "north", 0.1, [], 1), diameter_mm: 16.0 },
+    Branch { ..branch("north twig", "north shoot", 0.05, [], 1), diameter_mm: 16.0 },
+    Branch { ..branch("south", "trunk", 0.3, [5, 2], 10), diameter_mm: 16.0 },
+  ])
+  described.grades[1].name = "North"
+  expect_plan(described, """
+    Thinning plan: Bare side shoots
+
+    Branch       Apples  Keep  Pull  What to do
+    trunk             0     0     0  No fruit.
+    north             9     3     6  Thin every cluster to 1.
+    north shoot       0     0     0  No fruit.
+    north twig        0     0     0  No fruit.
+    south             7     2     5  Thin every cluster to 1.
+    Whole tree       16     5    11
+
+    Expected at harvest
+
+    Branch       Size (g)  Grade  Load (kg)  Limit (kg)
+    trunk               -  -           1.24       20.00
+    north             247  North       0.74       10.00
+    north shoot         -  -           0.00        1.00
+    north twig          -  -           0.00        1.00
+    south             247  North       0.50       10.00
+
+    Grade       Apples  Weight (kg)  Trays  Value
+    North            5         1.24   0.07  $2.27
+    120s             0         0.00   0.00  $0.00
+    undersized       0         0.00   0.00  $0.00
+    Whole tree       5         1.24   0.07  $2.27
+
+    Thinned only to the cluster maximum and the limbs' limits, it would be worth $2.27.
+
+    """)
+}
+
+test "each limb with apples beyond it says where its instruction stops" with scenarios {
+  described = sample_tree("Three deep", 2, [
+    Branch { ..branch("trunk", none, 0.12, [4, 3, 5, 4], 20), diameter_mm: 50.0 },
+    Branch { ..branch("east", "trunk", 0.25, [5, 4, 3], 10), diameter_mm: 8.0 },
+    Branch { ..branch("west", "trunk", 0.2, [2, 3], 10), diameter_mm: 8.0 },
+    Branch { ..branch("east tip", "EAST", 0.1, [4, 4], 0.3), diameter_mm: 5.0 },
+  ])
+  expect_plan(described, """
+    Thinning plan: Three deep
+
+    Branch      Apples  Keep  Pull  What to do
+    trunk           16     4    12  Thin every cluster to 1. This does not cover its side branches.
+    east            12     5     7  Leave 2 on each of 2 clusters. Thin the rest to 1. This does not cover its side branches.
+    west             5     4     1  Thin every cluster to 2.
+    east tip         8     1     7  Leave 1 on 1 cluster. Strip the rest.
+    Whole tree      41    14    27
+
+    Expected at harvest
+
+    Branch      Size (g)  Grade  Load (kg)  Limit (kg)
+    trunk            176  100s        2.51       20.00
+    east      178 to 191  100s        1.12       10.00
+    west             172  100s        0.69       10.00
+    east tip         212  100s        0.21        0.30
+
+    Grade       Apples  Weight (kg)  Trays  Value
+    100s            14         2.51   0.14  $4.61
+    120s             0         0.00   0.00  $0.00
+    undersized       0         0.00   0.00  $0.00
+    Whole tree      14         2.51   0.14  $4.61
+
+    Thinned only to the cluster maximum and the limbs' limits, it would be worth $2.50.
+
+    """)
 }
 
 test "a wrong description exits with 1, and prints no plan" with scenarios {
