@@ -45,7 +45,11 @@ fn check_work(described: Description, table: [List<Text>]) -> List<List<Int>> {
   var kept = List<List<Int>>(), apples = 0
   for at, branch in described.branches {
     start = branch.clusters.map(size => Int(size))
-    left = worker.follow(table[at][4], start)
+    words = table[at][4].trim_suffix(" This does not cover its side branches.")
+    says_where_it_stops = words != table[at][4]
+    expect says_where_it_stops == (start.sum() > 0 and side_apples(described, at) > 0)
+
+    left = worker.follow(words, start)
     expect left.all(count => count <= described.max_per_cluster)
     expect table[at][..4] == counts(branch.name, start.sum(), left.sum())
     kept.push(left)
@@ -54,6 +58,18 @@ fn check_work(described: Description, table: [List<Text>]) -> List<List<Int>> {
 
   expect table.last() == counts("Whole tree", apples, kept.sum(left => left.sum()))
   kept
+}
+
+// Returns the apples, before thinning, on all that grows from a limb.
+fn side_apples(described: Description, limb: Int) -> Int {
+  var apples = 0
+  for at, branch in described.branches {
+    if model.parent(described, at) == limb {
+      apples += branch.clusters.sum(size => Int(size)) + side_apples(described, at)
+    }
+  }
+
+  apples
 }
 
 fn counts(name: Str, apples: Int, kept: Int) -> List<Text> {

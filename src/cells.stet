@@ -1,14 +1,22 @@
 // What a reader finds in the cells of each kind of row. The report's claims are in these terms.
 part of report
 
-spec fn tells_work(row: [Text], branch: Branch, own: BranchCrop) -> Bool {
+// The instruction says where it stops just when there are apples both on the branch and beyond it.
+spec fn tells_work(row: [Text], branch: Branch, own: BranchCrop, has_side_fruit: Bool) -> Bool {
+  ending = if branch.clusters.sum() > 0 and has_side_fruit {
+    " This does not cover its side branches."
+  } else {
+    ""
+  }
+
   row is [name, apples, keep, pull, words]
     and name == branch.name
     and parsed_int(apples) == branch.clusters.sum()
     and parsed_int(keep) == own.kept
     and parsed_int(pull) == own.pulled
     and any told: instruction.Instruction {
-      instruction.leads_to(told, branch.clusters, own) and words == instruction.words(told)
+      instruction.leads_to(told, branch.clusters, own)
+        and words.bytes == instruction.words(told).bytes + ending.bytes
     }
 }
 

@@ -7,6 +7,7 @@ import ./crop { BranchCrop, Crop, is_crop_of }
 import ./grades { Grams }
 import ./instruction
 import ./packing { Bin, Packout }
+import ./side_branches
 import ./tree { Branch, Tree }
 
 type Row = List<Text>
@@ -32,7 +33,7 @@ fn work_rows(tree: Tree, chosen: Crop) -> List<Row> {
   proved require is_crop_of(tree, chosen)
   claim result.size == tree.branches.size + 2
   claim every at, branch in tree.branches {
-    tells_work(result[at + 1], branch, chosen.branches[at])
+    tells_work(result[at + 1], branch, chosen.branches[at], side_branches.have_fruit(tree, at))
   }
 
   claim result.last() is some([_, apples, keep, pull])
@@ -54,7 +55,7 @@ fn work_rows(tree: Tree, chosen: Crop) -> List<Row> {
 
 fn work_row(branch: Branch, own: BranchCrop) -> Row {
   proved require crop.is_spread_over(branch.clusters, own)
-  claim tells_work(result, branch, own)
+  claim tells_work(result, branch, own, false)
 
   words = instruction.words(instruction.for_branch(branch.clusters, own))
   [branch.name, "{branch.clusters.sum()}", "{own.kept}", "{own.pulled}", words]

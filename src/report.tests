@@ -1,6 +1,6 @@
 import ./audit
 import ./orchard { any_thinning, branch, describe, varied }
-import ./tree { Branch }
+import ./tree { Branch, Description }
 
 fn unthinned(branches: [Branch]) -> Text {
   tree = Tree(describe(branches))
@@ -59,4 +59,22 @@ test "every cell follows from the description and the printed words" (
   expect text.ends_with(
     if thinned.worth == 0 { "worth anything.\n" } else { "would be worth {other.value}.\n" }
   )
+}
+
+// The three maximums give "Pull off every apple.", "Thin every cluster to 1." and "Leave it as it
+// is.", so with the first there are side branches that have apples and keep none.
+test "on every tree of five branches, with any of them bare, the rows say where they stop" {
+  parents = [0, 0, each(0..2), each(0..3), each(0..4)]
+  max_per_cluster = each(0, 1, 2)
+  for fruiting in 0..32 {
+    branches = List.filled_by(5, at => {
+      grows_from: Text? = if at == 0 { none } else { "b{parents[at]}" }
+      branch("b{at}", grows_from, 0.0, List.filled((fruiting >> at) % 2, 2))
+    })
+
+    described = Description { ..describe(branches), max_per_cluster }
+    tree = Tree(described)
+    full = Crop.fullest(tree)
+    _ = audit.check(described, write(tree, full, full))
+  }
 }
