@@ -1,8 +1,7 @@
 # Notes
 
 ## Open questions
-- Should the printed plan say that an instruction leaves out side branches? A worker who's told to
-  "strip the rest" of a limb has to know that those which grow from it have their own rows.
+None.
 
 ## Decided by the owner
 - The spread stays even. Doubles rub and shelter pests, so they aren't wanted on a branch that has
@@ -35,6 +34,8 @@
    loses the grower money. It doesn't stop while pulling one more apple would give another such
    plan that's worth more, and that the limbs could bear.
 7. A worker who follows a branch's instruction leaves exactly the apples that the plan counted on.
+8. The row of a branch with apples says that it leaves out the side branches, exactly when there are
+   apples on them too.
 
 ## Other rules
 - A branch's kept apples are spread evenly: no doubles until every cluster has a single, and so on.

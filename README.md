@@ -12,8 +12,12 @@ each grade. [examples/young-tree.txt](examples/young-tree.txt) is the whole of t
 
     Branch      Apples  Keep  Pull  What to do
     trunk            0     0     0  No fruit.
-    north           56    23    33  Leave 2 on each of 9 clusters. Thin the rest to 1.
+    north           56    23    33  Leave 2 on each of 9 clusters. Thin the rest to 1. This does not cover its side branches.
     north tip       25     4    21  Leave 1 on each of 4 clusters. Strip the rest.
+
+An instruction is for the branch's own clusters. If the branch has apples, and so does any that
+grows from it, directly or through others, its row says that it doesn't cover them. That goes by the
+counts before thinning.
 
 Give `-` as the file to read standard input. The exit code is 1 for a mistake in the description, 2
 for a wrong command line or a file that can't be read, and 3 if the plan couldn't be written.
@@ -85,6 +89,8 @@ The proofs cover every run that ends in a plan. They don't show that a run never
 - Each branch's instruction can be obeyed. Whichever clusters the worker chooses, it leaves the
   planned number of apples, and the planned numbers of singles, doubles and so on. This is proved of
   the kind of instruction and its numbers. Putting those into English is only tested.
+- An instruction is followed by "This does not cover its side branches." exactly when the branch
+  starts with apples, and so does some branch beyond it.
 - Each grade's row counts just the apples in that grade. Before rounding, those rows and the
   undersized one add up to the whole tree's apples, weight and value.
 - Undersized fruit fills no trays.

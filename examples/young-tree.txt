@@ -2,10 +2,10 @@ Thinning plan: Young Royal Gala
 
 Branch      Apples  Keep  Pull  What to do
 trunk            0     0     0  No fruit.
-north           56    23    33  Leave 2 on each of 9 clusters. Thin the rest to 1.
+north           56    23    33  Leave 2 on each of 9 clusters. Thin the rest to 1. This does not cover its side branches.
 north tip       25     4    21  Leave 1 on each of 4 clusters. Strip the rest.
 south           50    13    37  Leave 1 on each of 13 clusters. Strip the rest.
-leader          25     2    23  Leave 1 on each of 2 clusters. Strip the rest.
+leader          25     2    23  Leave 1 on each of 2 clusters. Strip the rest. This does not cover its side branches.
 east            48    15    33  Leave 2 on each of 3 clusters. Thin the rest to 1.
 top             40    14    26  Leave 2 on each of 5 clusters. Thin the rest to 1.
 Whole tree     244    71   173

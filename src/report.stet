@@ -42,7 +42,10 @@ fn work_rows(tree: Tree, chosen: Crop) -> List<Row> {
     and parsed_int(pull) == chosen.branches.sum(own => own.pulled)
 
   var rows: List<Row> = [["Branch", "Apples", "Keep", "Pull", "What to do"]]
-  for at, branch in tree.branches { rows.push(work_row(branch, chosen.branches[at])) }
+  has_side_fruit = side_branches.find_fruit(tree)
+  for at, branch in tree.branches {
+    rows.push(work_row(branch, chosen.branches[at], has_side_fruit[at]))
+  }
 
   rows.push([
     "Whole tree",
@@ -53,11 +56,16 @@ fn work_rows(tree: Tree, chosen: Crop) -> List<Row> {
   rows
 }
 
-fn work_row(branch: Branch, own: BranchCrop) -> Row {
+fn work_row(branch: Branch, own: BranchCrop, has_side_fruit: Bool) -> Row {
   proved require crop.is_spread_over(branch.clusters, own)
-  claim tells_work(result, branch, own, false)
+  claim tells_work(result, branch, own, has_side_fruit)
 
-  words = instruction.words(instruction.for_branch(branch.clusters, own))
+  // Rows are handed out one at a time, so each has to say where it stops.
+  var words = instruction.words(instruction.for_branch(branch.clusters, own))
+  if has_side_fruit and branch.clusters.sum() > 0 {
+    words.add(" This does not cover its side branches.")
+  }
+
   [branch.name, "{branch.clusters.sum()}", "{own.kept}", "{own.pulled}", words]
 }
 

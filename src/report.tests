@@ -16,7 +16,7 @@ test "a report that was worked out by hand" {
     Thinning plan: Test
 
     Branch      Apples  Keep  Pull  What to do
-    trunk           15    10     5  Thin every cluster to 2.
+    trunk           15    10     5  Thin every cluster to 2. This does not cover its side branches.
     shaded           3     2     1  Thin every cluster to 2.
     Whole tree      18    12     6
 

@@ -40,6 +40,11 @@ def check(branches):
         assert keep <= sum(min(size, tree["max_per_cluster"]) for size in given["clusters"]), work_row
         assert float(size_row[3]) <= given["max_load_kg"], size_row
 
+    # Every branch here has apples, so any that another grows from has to say where it stops.
+    limbs = {given["grows_from"] for given in branches}
+    for row in work[:-1]:
+        assert row[4].endswith(". This does not cover its side branches.") == (row[0] in limbs), row
+
     kept = sum(int(row[2]) for row in work[:-1])
     assert kept == int(work[-1][2]) == sum(int(row[1]) for row in grades[:-1]) > 0
     assert grades[-2][0] == "undersized" and grades[-2][3:] == ["0.00", "$0.00"]
