@@ -202,6 +202,36 @@ test "a wrong description exits with 1, and prints no plan" with scenarios {
   })
 }
 
+fn expect_refusal(listed: [Grade], message: Str) {
+  described = Description { ..shaded_limb(), grades: listed }
+  with_tool(() => {
+    expect run_command("-", input: json.encode(described))
+      == CommandResult { exit_code: 1, stderr: "thin: {message}\n" }
+  })
+}
+
+test "a grade can't be called undersized" with scenarios {
+  expect_refusal(
+    shaded_limb().grades + [Grade { name: "Undersized", from_grams: 90, price_per_tray: 5 }],
+    `grade "Undersized" has the name that's kept for fruit below the smallest grade`,
+  )
+}
+
+test "of two grades with one name, the later is quoted, though it's the lighter" with scenarios {
+  expect_refusal(
+    shaded_limb().grades + [Grade { name: " 100S", from_grams: 60, price_per_tray: 5 }],
+    `grade " 100S" is listed twice`,
+  )
+}
+
+test "a grade with a blank name is numbered as it's listed, and not by weight" with scenarios {
+  listed = [
+    Grade { name: "100s", from_grams: 170, price_per_tray: 33 },
+    Grade { name: " ", from_grams: 140, price_per_tray: 24.5 },
+  ]
+  expect_refusal(listed, "grade number 2 has a blank name")
+}
+
 test "a wrong command line exits with 2" with scenarios {
   with_tool(() => {
     expect run_command("x")
