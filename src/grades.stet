@@ -1,5 +1,6 @@
 // The packhouse's size grades, and what an apple is worth in them.
 import json { Json }
+import unicode
 
 pub type Grams = Decimal(3)
 pub type Dollars = Decimal(2)
@@ -19,6 +20,17 @@ pub type Grades { pub readonly ascending: List<Grade> }
   claim every i in 0..@ascending.size {
     every j in 0..i { @ascending[j].from_grams < @ascending[i].from_grams }
   }
+  claim have_own_names(@ascending)
+
+// No name is blank or "undersized", and no two are the same, ignoring case and spaces at the ends.
+pub spec fn have_own_names(listed: [Grade]) -> Bool {
+  every at, grade in listed {
+    key = unicode.name_key(grade.name)
+    not key.is_empty() and key != "undersized" and every earlier in 0..at {
+      unicode.name_key(listed[earlier].name) != key
+    }
+  }
+}
 
 pub data SameWeight { first: Text, second: Text }
 

@@ -91,6 +91,41 @@ test "there have to be branches, and grades that can be told apart" {
   }
 }
 
+// Names in one group count as the same. The claims take `unicode.name_key` on trust for that.
+const spellings: List<List<Text>> = [
+  ["", " ", "\t\n", "\u{a0}"],
+  ["undersized", " UnderSized\t"],
+  ["under sized"],
+  ["100s", " 100S "],
+  ["pōhatu", "PO\u{304}HATU"],
+  ["pohatu"],
+  ["trunk"],
+]
+
+test "three grades are accepted just when their names tell them apart, however they're typed" {
+  groups = [each(0..spellings.size), each(0..spellings.size), each(0..spellings.size)]
+  weights: List<AppleWeight> = [150, 180, 120]
+  var listed = List<Grade>(), mistakes = List<Text>()
+  for at, group in groups {
+    name = spellings[group][each(0..spellings[group].size)]
+    listed.push(Grade { name, from_grams: weights[at], price_per_tray: 20 })
+    if group == 0 {
+      mistakes.push("grade number {at + 1} has a blank name")
+    } else if group == 1 {
+      mistakes.push("grade \"{name}\" has the name that's kept for fruit below the smallest grade")
+    } else if groups[..at].has(group) {
+      mistakes.push("grade \"{name}\" is listed twice")
+    }
+  }
+
+  _ = Tree(Description { ..json.decode<Description>(text), grades: listed }) catch Invalid(e) {
+    expect mistakes.has(e.message)
+    return
+  }
+
+  expect mistakes.is_empty()
+}
+
 test "a wrong, missing or misspelled figure is refused, with its line" {
   expect complaint("0.7", "70") == `line 11: "branches[2].sunlight": must be 0 to 1`
   expect complaint("[5, 3]", "[5, -3]") == `line 9: "branches[1].clusters[1]": must be 1 to 1000`
