@@ -36,6 +36,7 @@ None.
 7. A worker who follows a branch's instruction leaves exactly the apples that the plan counted on.
 8. The row of a branch with apples says that it leaves out the side branches, exactly when there are
    apples on them too.
+9. In any plan that's printed, each grade has a name of its own, which isn't blank or "undersized".
 
 ## Other rules
 - A branch's kept apples are spread evenly: no doubles until every cluster has a single, and so on.
@@ -51,9 +52,11 @@ None.
   the crop is worthless.
 - Weights are predicted to the milligram. Sizes are printed rounded down to a gram. Kilograms, trays
   and dollars are rounded to the nearest hundredth, so a total can differ a little from its rows.
-- Branch names must differ, ignoring case and spaces at either end. Two grades can't start at the
-  same weight, but their names aren't checked. A field that isn't known is refused, so that a
-  misspelling is noticed.
+- Branches' names must differ, and so must grades', ignoring case and spaces at either end. A grade
+  may share its name with a branch. Two grades can't start at the same weight. A field that isn't
+  known is refused, so that a misspelling is noticed.
+- A refusal names one mistake, even if there are several. It quotes a name as it was written (the
+  later one, for a repeat), and numbers a blank one as it's listed, from 1.
 - Figures have ranges far beyond any real tree, such as 1 to 1,000 apples in a cluster and 10 kg for
   an apple, and a refusal gives the range. Weights take three decimal places, and prices two.
   There's no limit on the number of branches, clusters or grades.

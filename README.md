@@ -41,7 +41,8 @@ defaults below, are only plausible, so use your own. A field with no default is 
 | `cluster_crowding` | each of n apples in a cluster grows 1 / (1 + this × (n − 1)) as much as a single | 0.08 |
 | `wood_conductance` | grams a day through 1 m of wood that's 1 cm² across, from saturated sap to empty | 10 |
 | each of **`grades`** | in any order | |
-| `name`, `from_grams` | the grade takes apples from this weight up to the next grade's | |
+| `name` | one of its own, which isn't blank or "undersized" | |
+| `from_grams` | the grade takes apples from this weight up to the next grade's | |
 | `price_per_tray` | in dollars | |
 | each of **`branches`** | the trunk first | |
 | `name` | what the workers will know it by | |
@@ -67,8 +68,9 @@ The proofs cover every run that ends in a plan. They don't show that a run never
 
 **Proved of the tree,** once its JSON has been read:
 - It has the figures that were described, and each branch is linked to the one that it names.
-- It's accepted if its grades start at different weights, and its branches have names of their own
-  and form one tree, listed from the trunk out.
+- Each grade has a name of its own, which isn't blank or "undersized".
+- It's accepted if its grades have such names and start at different weights, and its branches have
+  names of their own and form one tree, listed from the trunk out.
 
 **Proved of the chosen plan:**
 - On every branch, the apples kept and pulled add up exactly to the starting count.
@@ -105,7 +107,8 @@ The proofs cover every run that ends in a plan. They don't show that a run never
   They haven't been compared with a real harvest.
 - That the fruit gets no more sugar than the sunlit leaves supply, allowing half a milligram an
   apple for rounding. The tests include starving trees, whose fruit takes 99% of it or more.
-- Reading the JSON, its defaults and ranges, and which spellings of a name count as the same.
+- Reading the JSON, its defaults and ranges, which spellings of a name count as the same or as
+  blank, and the messages for mistakes.
 - The instructions' wording, the Size and Grade columns of the branches' table, the headings, the
   last line, and joining the rows into one report. On generated trees, a simulated worker follows
   the printed words, and every cell is worked out again from what that leaves (src/audit.tests).

@@ -16,6 +16,9 @@ pub Grade is Json
 // money, and crops can be compared with no rounding.
 pub type Worth = i128
 
+// What the plan calls fruit below the smallest grade.
+pub const undersized_name = "undersized"
+
 pub type Grades { pub readonly ascending: List<Grade> }
   claim every i in 0..@ascending.size {
     every j in 0..i { @ascending[j].from_grams < @ascending[i].from_grams }
@@ -26,13 +29,16 @@ pub type Grades { pub readonly ascending: List<Grade> }
 pub spec fn have_own_names(listed: [Grade]) -> Bool {
   every at, grade in listed {
     key = unicode.name_key(grade.name)
-    not key.is_empty() and key != "undersized" and every earlier in 0..at {
-      unicode.name_key(listed[earlier].name) != key
-    }
+    not key.is_empty()
+      and key != "undersized"
+      and every earlier in 0..at { unicode.name_key(listed[earlier].name) != key }
   }
 }
 
 pub data SameWeight { first: Text, second: Text }
+
+// `number` counts from 1, as the grades were listed.
+pub type BadName = blank(number: Int) | reserved(Text) | repeated(Text)
 
 pub spec fn start_apart(listed: [Grade]) -> Bool {
   every i in 0..listed.size {
@@ -40,11 +46,12 @@ pub spec fn start_apart(listed: [Grade]) -> Bool {
   }
 }
 
-// The grades may be in any order, but two can't start at the same weight.
+// The grades may be in any order, but two can't share a name or start at the same weight.
 pub fn Grades.new(listed: [Grade]) -> Grades {
   claim if succeeds { is_permutation(result.ascending, listed) }
-  claim if start_apart(listed) { succeeds }
+  claim if have_own_names(listed) and start_apart(listed) { succeeds }
 
+  check_names(listed)
   ascending = listed.sorted_by(grade => grade.from_grams)
   for at in 1..ascending.size {
     if ascending[at - 1].from_grams >= ascending[at].from_grams {
@@ -53,6 +60,18 @@ pub fn Grades.new(listed: [Grade]) -> Grades {
   }
 
   Grades { ascending }
+}
+
+fn check_names(listed: [Grade]) {
+  claim succeeds == have_own_names(listed)
+
+  var seen = Set<Text>()
+  for at, grade in listed {
+    key = unicode.name_key(grade.name)
+    if key.is_empty() { fail BadName.blank(at + 1) }
+    if key == undersized_name { fail BadName.reserved(grade.name) }
+    if not seen.add(key) { fail BadName.repeated(grade.name) }
+  }
 }
 
 // Returns the position of an apple's grade, or none if it's undersized.

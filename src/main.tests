@@ -289,7 +289,7 @@ test "any figures that are in range get a plan" (
     max_per_cluster: 2,
     tray_kg,
     growth,
-    grades: [grade],
+    grades: [Grade { ..grade, name: "grade {grade.name}" }],  // never blank or "undersized"
     branches,
   })
 

@@ -101,7 +101,7 @@ fn span(low: Str, high: Str) -> Text {
 }
 
 fn grade_name(tree: Tree, grade: Size?) -> Text {
-  tree.grades.ascending[grade else return "undersized"].name
+  tree.grades.ascending[grade else return grades.undersized_name].name
 }
 
 // A heading, the grades from the largest down, the undersized apples, and the totals.

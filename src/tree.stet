@@ -3,7 +3,7 @@
 import json { Json }
 import scan
 import unicode
-import ./grades { AppleWeight, Grade, Grades }
+import ./grades { AppleWeight, BadName, Grade, Grades, SameWeight }
 
 pub type Kilograms = Decimal(3)
 pub type Load = Kilograms where 0 <= it <= 1_000_000
@@ -127,6 +127,7 @@ pub fn Tree.new(description: Description) -> Tree {
 
   // A sound description is never refused.
   claim if not description.grades.is_empty()
+      and grades.have_own_names(description.grades)
       and grades.start_apart(description.grades)
       and not description.branches.is_empty()
       and form_one_tree(description.branches) {
@@ -137,7 +138,16 @@ pub fn Tree.new(description: Description) -> Tree {
   if description.branches.is_empty() { fail Invalid { message: "there are no branches" } }
 
   ordered = Grades(description.grades) catch e {
-    fail Invalid { message: "grades \"{e.first}\" and \"{e.second}\" start at the same weight" }
+    message = match e {
+      SameWeight(pair) => "grades \"{pair.first}\" and \"{pair.second}\" start at the same weight"
+      BadName(:blank(number)) => "grade number {number} has a blank name"
+      BadName(:repeated(name)) => "grade \"{name}\" is listed twice"
+      BadName(:reserved(name)) => {
+        "grade \"{name}\" has the name that's kept for fruit below the smallest grade"
+      }
+    }
+
+    fail Invalid { message }
   }
 
   Tree {
