@@ -14,9 +14,7 @@ pub spec fn have_fruit(tree: Tree, limb: Int) -> Bool {
 // Returns, for each limb, whether its side branches have apples.
 pub fn find_fruit(tree: Tree) -> List<Bool> {
   claim result.size == tree.branches.size
-  claim every limb, is_found in result { is_found == have_fruit(tree, limb) } by {
-    one_fork_at_a_time(tree, limb)
-  }
+  claim every limb, is_found in result { is_found == have_fruit(tree, limb) }
 
   // A branch is listed before its side branches, so going backward finishes with those first.
   var found = List.filled(tree.branches.size, false)

@@ -13,23 +13,10 @@ spec fn has_fruiting_fork(tree: Tree, limb: Int, first: Size) -> Bool {
 proof fn one_fork_at_a_time(tree: Tree, limb: Int) {
   claim have_fruit(tree, limb) == has_fruiting_fork(tree, limb, 1)
 
+  // A branch is beyond a limb just when it's on one that grows straight from that limb.
   prove every at in 0..tree.branches.size {
     (at != limb and is_on(tree.parents, at, limb)) == any side in 1..tree.branches.size {
       tree.parents[side] == limb and is_on(tree.parents, at, side)
     }
-  } by {
-    is_past_a_fork(tree, at, limb)
   }
-}
-
-// A branch is beyond a limb just when it's on one that grows straight from that limb.
-proof fn is_past_a_fork(tree: Tree, at: Int, limb: Int) {
-  require 0 <= at < tree.branches.size
-  claim (at != limb and is_on(tree.parents, at, limb)) == any side in 1..tree.branches.size {
-    tree.parents[side] == limb and is_on(tree.parents, at, side)
-  }
-
-  decreases at
-
-  if at > 0 { is_past_a_fork(tree, tree.parents[at], limb) }
 }
