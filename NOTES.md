@@ -1,7 +1,11 @@
 # Notes
 
 ## Open questions
-None.
+- Should "Whole tree" be kept for the totals, as "undersized" is for small fruit? A grade or a
+  branch may have that name today, and its table then has two such rows. The totals are the last.
+- Should invisible characters count in a name? They do today, for grades as for branches. So "100s"
+  with a pasted zero-width space or direction mark is accepted beside "100s", and looks the same in
+  the plan. A name that's only such a mark looks blank.
 
 ## Decided by the owner
 - The spread stays even. Doubles rub and shelter pests, so they aren't wanted on a branch that has

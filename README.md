@@ -68,7 +68,8 @@ The proofs cover every run that ends in a plan. They don't show that a run never
 
 **Proved of the tree,** once its JSON has been read:
 - It has the figures that were described, and each branch is linked to the one that it names.
-- Each grade has a name of its own, which isn't blank or "undersized".
+- Each grade has a name of its own, which isn't blank or "undersized". An invisible character
+  counts as part of a name, so two names can still look alike (see NOTES.md).
 - It's accepted if its grades have such names and start at different weights, and its branches have
   names of their own and form one tree, listed from the trunk out.
 
