@@ -1,11 +1,7 @@
 # Notes
 
 ## Open questions
-- Should "Whole tree" be kept for the totals, as "undersized" is for small fruit? A grade or a
-  branch may have that name today, and its table then has two such rows. The totals are the last.
-- Should invisible characters count in a name? They do today, for grades as for branches. So "100s"
-  with a pasted zero-width space or direction mark is accepted beside "100s", and looks the same in
-  the plan. A name that's only such a mark looks blank.
+None.
 
 ## Decided by the owner
 - The spread stays even. Doubles rub and shelter pests, so they aren't wanted on a branch that has
@@ -24,15 +20,16 @@
 - Labour isn't costed, so any gain wins, even one of less than a cent.
 - Meeting the limits by pulling the smallest apples first is fine, though it isn't always the fewest
   pulls.
-- A spread of sizes is wanted, but is left for a later ticket. Today each apple has one predicted
-  weight, and the best plan often leaves apples just above a grade's edge, or a limb just under its
-  limit. For a margin, raise `from_grams` or lower `max_load_kg`.
+- A grade or a branch may be called "Whole tree" or "Whole block", since the totals come last.
+- Invisible characters count in a name, so two names can look alike, and one can look blank.
 
 ## Rules that must always hold
 1. On every branch, the apples kept and the apples pulled add up exactly to the starting count.
 2. No cluster keeps more than the grower's maximum, or more apples than it has.
-3. No limb keeps more weight than it can bear, counting the branches that grow from it.
-4. An apple that's predicted below the smallest grade is valued at nothing.
+3. No limb's heavy load is over its limit, counting the branches that grow from it. With no spread
+   of sizes, the heavy load is just the load.
+4. The share of an apple that's below the smallest grade is undersized: it earns nothing and fills
+   no trays. Each other share is paid by its own weight, at its grade's price.
 5. The fruit never gets more sugar than the leaves supply.
 6. Among plans that are evenly spread on each branch, thinning beyond what the limits demand never
    loses the grower money. It doesn't stop while pulling one more apple would give another such
@@ -41,14 +38,22 @@
 8. The row of a branch with apples says that it leaves out the side branches, exactly when there are
    apples on them too.
 9. In any plan that's printed, each grade has a name of its own, which isn't blank or "undersized".
+10. Before rounding, the grades' shares and the undersized share add up exactly to the apples kept
+    and to their predicted weight. No share is negative.
+11. The block never promises more trays of a grade than its trees fill.
+12. The number of trees never changes the plan.
 
 ## Other rules
 - A branch's kept apples are spread evenly: no doubles until every cluster has a single, and so on.
   It doesn't matter which clusters get the extra ones.
 - The trunk's `length_m` and `diameter_mm` change nothing, since a branch's wood only joins it to
   the one that it grows from.
-- A limb's load is fruit alone, and may equal its limit. Undersized fruit counts toward it.
-- Undersized fruit fills no trays. Trays are for the one tree, so they come in hundredths.
+- A limb's load is fruit alone, and undersized fruit counts toward it. Its heavy load may equal its
+  limit, and is compared with it before any rounding.
+- Trays in the grades' table are for the one tree, so they come in hundredths. The block is paid for
+  full trays only, so its value can be less than the tree's times the number of trees.
+- An apple's shares are worked to a millionth, and their weights to a milligram. The block's trays
+  are counted from those weights, so a million trees turn each milligram into a kilogram.
 - The largest grade has no upper end. To mark down oversized fruit, add a grade at a lower price.
 - What the limits demand is found by pulling an overloaded limb's smallest apples, and then putting
   apples back wherever there's room.
