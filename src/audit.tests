@@ -10,14 +10,21 @@ pub data Harvest { is_borne: Bool, value: Text }
 
 pub fn check(described: Description, report: Str) -> Harvest {
   parts = report.split_text("\n\n").list()
-  expect parts.size == 6 and parts[0] == "Thinning plan: {described.name}"
+  expect parts.size == if described.trees is none { 6 } else { 8 }
+  expect parts[0] == "Thinning plan: {described.name}"
 
   kept = check_work(described, rows(parts[1]))
   grams = model.apple_grams(described, kept)
   milligrams = List.filled_by(kept.size, at => weigh_each(kept[at], grams[at]))
+  apples = milligrams.flat_map(own => own)
+  if described.trees is some(trees) {
+    expect parts[6] == "Trees in the block: {trees}"
+    check_block(described, trees, apples, rows(parts[7]))
+  }
+
   Harvest {
     is_borne: check_sizes(described, milligrams, rows(parts[3])),
-    value: check_trays(described, milligrams.flat_map(apples => apples), rows(parts[4])),
+    value: check_trays(described, apples, rows(parts[4])),
   }
 }
 
@@ -136,6 +143,21 @@ fn totals(described: Description, name: Str, apples: [Int]) -> List<Text> {
 
   weight = hundredths(apples.sum(), 1_000_000)
   [name, "{apples.size}", weight, hundredths(packed, tray), "${hundredths(earned, 100 * tray)}"]
+}
+
+fn check_block(described: Description, trees: Int, apples: [Int], table: [List<Text>]) {
+  var expected = List<List<Text>>(), all_trays = 0, all_cents = 0
+  for grade in reverse described.grades.sorted_by(listed => listed.from_grams) {
+    graded = apples.filter(apple => grade_of(described, apple) == grade)
+    trays = graded.sum() * trees / (described.tray_kg.units * 1_000)
+    cents = trays * grade.price_per_tray.units
+    expected.push([grade.name, "{trays}", "${hundredths(cents, 100)}"])
+    all_trays += trays
+    all_cents += cents
+  }
+
+  expected.push(["Whole block", "{all_trays}", "${hundredths(all_cents, 100)}"])
+  expect table == expected
 }
 
 fn grade_of(described: Description, apple: Int) -> Grade? {

@@ -39,6 +39,14 @@ spec fn tells_bin(row: [Text], tree: Tree, title: [u8], bin: Bin, packed: Int) -
     and shows_ratio(value.bytes[1..], bin.worth, 100 * tray)
 }
 
+spec fn tells_sale(row: [Text], title: [u8], trays: Int, cents: Int) -> Bool {
+  row is [name, full_trays, value]
+    and name == title
+    and full_trays == signed_decimal(trays)
+    and value.starts_with("$")
+    and (cents < 0 or value.bytes[1..] == fixed_point_text(cents, 2))
+}
+
 // Whether the cell has `a / b`, to the nearest hundredth. A crop has no negative amounts.
 spec fn shows_ratio(cell: [u8], a: Int, b: Int) -> Bool {
   a < 0 or any hundredths: Int {

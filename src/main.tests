@@ -192,6 +192,73 @@ test "each limb with apples beyond it says where its instruction stops" with sce
     """)
 }
 
+// A tree with the example's growth figures and all of its grades, and a bare trunk.
+fn packout_tree(name: Str, max_per_cluster: tree.MaxPerCluster, limbs: [Branch]) -> Description {
+  trunk = Branch { ..branch("trunk", none, 0.0, [], 20), diameter_mm: 50.0 }
+  Description {
+    ..json.decode<Description>(example),
+    name,
+    max_per_cluster,
+    branches: [trunk] + limbs,
+  }
+}
+
+fn one_limb(name: Str) -> Description {
+  packout_tree(name, 2, [
+    Branch { ..branch("north", "trunk", 0.5, [5, 4, 5, 3, 4, 5, 2, 4], 10), diameter_mm: 16.0 },
+  ])
+}
+
+test "a block's full trays are printed after the one tree's plan" with scenarios {
+  expect_plan(Description { ..one_limb("No spread"), trees: 1_200 }, """
+    Thinning plan: No spread
+
+    Branch      Apples  Keep  Pull  What to do
+    trunk            0     0     0  No fruit.
+    north           32    11    21  Leave 2 on each of 3 clusters. Thin the rest to 1.
+    Whole tree      32    11    21
+
+    Expected at harvest
+
+    Branch    Size (g)  Grade  Load (kg)  Limit (kg)
+    trunk            -  -           1.94       20.00
+    north   170 to 182  100s        1.94       10.00
+
+    Grade       Apples  Weight (kg)  Trays  Value
+    80s              0         0.00   0.00  $0.00
+    100s            11         1.94   0.11  $3.55
+    120s             0         0.00   0.00  $0.00
+    150s             0         0.00   0.00  $0.00
+    undersized       0         0.00   0.00  $0.00
+    Whole tree      11         1.94   0.11  $3.55
+
+    Thinned only to the cluster maximum and the limbs' limits, it would be worth $1.68.
+
+    Trees in the block: 1200
+
+    Grade        Full trays     Value
+    80s                   0     $0.00
+    100s                129  $4257.00
+    120s                  0     $0.00
+    150s                  0     $0.00
+    Whole block         129  $4257.00
+
+    """)
+}
+
+test "a block of no trees is refused" with scenarios {
+  input = json.encode(Description { ..one_limb("No spread"), trees: 1_200 }).replace("1200", "0")
+  with_tool(() => {
+    expect run_command("-", input)
+      == CommandResult { exit_code: 1, stderr: "thin: line 1: \"trees\": must be 1 to 1000000\n" }
+  })
+}
+
+test "the number of trees never changes the plan" (seed: u32, trees: tree.TreeCount) {
+  one = orchard.varied(seed)
+  expect plan.choose(tree.Tree(Description { ..one, trees })) == plan.choose(tree.Tree(one))
+}
+
 test "a wrong description exits with 1, and prints no plan" with scenarios {
   with_tool(() => {
     expect run_command("-", input: example.replace(`"top"`, `"east"`))
@@ -267,6 +334,7 @@ test "any figures that are in range get a plan" (
   growth: tree.Growth,
   grade: Grade,
   tray_kg: tree.TrayWeight,
+  trees: tree.TreeCount?,
   trunk: tree.Branch,
   limb: tree.Branch,
 ) {
@@ -288,6 +356,7 @@ test "any figures that are in range get a plan" (
     name: "",
     max_per_cluster: 2,
     tray_kg,
+    trees,
     growth,
     grades: [Grade { ..grade, name: "grade {grade.name}" }],  // never blank or "undersized"
     branches,

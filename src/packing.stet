@@ -140,4 +140,4 @@ pub fn dollars(tree: Tree, worth: Worth) -> Dollars {
   Dollars.units(Int((2 * worth + tray) / (2 * tray)))
 }
 
-fn tray_milligrams(tree: Tree) -> Int { tree.tray_kg.units * 1_000 }
+pub fn tray_milligrams(tree: Tree) -> Int { tree.tray_kg.units * 1_000 }

@@ -3,6 +3,7 @@ part cells
 
 import printf
 import unicode
+import ./block { Sale }
 import ./crop { BranchCrop, Crop, is_crop_of }
 import ./grades { Grams }
 import ./instruction
@@ -18,14 +19,22 @@ pub fn write(tree: Tree, chosen: Crop, least: Crop) -> Text {
   proved require is_crop_of(tree, chosen)
 
   packout = packing.pack(tree, chosen)
-  [
+  var parts: List<Text> = [
     "Thinning plan: {printf.replace_control_chars(tree.name)}\n",
     unicode.format_table(work_rows(tree, chosen), [:left, :right, :right, :right]),
     "Expected at harvest\n",
     unicode.format_table(size_rows(tree, chosen), [:left, :right, :left, :right, :right]),
     unicode.format_table(tray_rows(tree, packout), [:left, :right, :right, :right, :right]),
     verdict(tree, chosen, least),
-  ].join("\n")
+  ]
+
+  if tree.trees is some(trees) {
+    sales = block.sell(tree, packout, trees)
+    parts.push("Trees in the block: {trees}\n")
+    parts.push(unicode.format_table(block_rows(tree, sales), [:left, :right, :right]))
+  }
+
+  parts.join("\n")
 }
 
 // A heading, each branch in turn, and the totals.
@@ -148,6 +157,44 @@ fn verdict(tree: Tree, chosen: Crop, least: Crop) -> Text {
 
   value = packing.dollars(tree, least.worth)
   "Thinned only to the cluster maximum and the limbs' limits, it would be worth ${value}.\n"
+}
+
+// A heading, the grades from the largest down, and the totals.
+fn block_rows(tree: Tree, sales: [Sale]) -> List<Row> {
+  proved require sales.size == tree.grades.ascending.size
+  claim result.size == sales.size + 2
+  claim every grade, sale in sales {
+    tells_sale(
+      result[sales.size - grade],
+      tree.grades.ascending[grade].name,
+      sale.trays,
+      sale.cents,
+    )
+  }
+
+  claim tells_sale(
+    result[sales.size + 1],
+    "Whole block",
+    sales.sum(sale => sale.trays),
+    sales.sum(sale => sale.cents),
+  )
+
+  var rows: List<Row> = [["Grade", "Full trays", "Value"]]
+  for grade, sale in reverse sales {
+    invariant rows.size == sales.size - grade + 1
+
+    rows.push(block_row(grade_name(tree, grade), sale))
+  }
+
+  whole = Sale { trays: sales.sum(sale => sale.trays), cents: sales.sum(sale => sale.cents) }
+  rows.push(block_row("Whole block", whole))
+  rows
+}
+
+fn block_row(name: Str, sale: Sale) -> Row {
+  claim tells_sale(result, name, sale.trays, sale.cents)
+
+  [name, "{sale.trays}", "${sale.cents / 100}.{Int(sale.cents % 100).zero_pad(2)}"]
 }
 
 fn kilograms(weight: Grams) -> Text {

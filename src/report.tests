@@ -61,6 +61,32 @@ test "every cell follows from the description and the printed words" (
   )
 }
 
+test "the block's cells follow too, and the rest of the report is as it was" (
+  seed: u32,
+  trees: tree.TreeCount,
+) {
+  described = Description { ..varied(seed), trees }
+  (one, many) = (Tree(varied(seed)), Tree(described))
+  text = write(many, any_thinning(many, seed), Crop.fullest(many))
+  _ = audit.check(described, text)
+  expect text.starts_with(write(one, any_thinning(one, seed), Crop.fullest(one)) + "\nTrees in")
+}
+
+// 1,000 apples of 10 kg fill 100,000 trays of 100 g.
+test "a block may be worth more cents than fit in 64 bits" {
+  var described = describe([branch("trunk", none, 0.0, [1_000], 10_000)])
+  described.growth = tree.Growth {
+    ..described.growth,
+    fruitlet_grams: 10_000,
+    full_size_grams: 10_000,
+  }
+
+  described.grades[2].price_per_tray = 999_999.99
+  large = Tree(Description { ..described, max_per_cluster: 1_000, tray_kg: 0.1, trees: 1_000_000 })
+  full = Crop.fullest(large)
+  expect write(large, full, full).ends_with("Whole block  100000000000  $99999999000000000.00\n")
+}
+
 // The three maximums give "Pull off every apple.", "Thin every cluster to 1." and "Leave it as it
 // is.", so with the first there are side branches that have apples and keep none.
 test "on every tree of five branches, with any of them bare, the rows say where they stop" {

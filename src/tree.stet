@@ -10,6 +10,7 @@ pub type Load = Kilograms where 0 <= it <= 1_000_000
 pub type TrayWeight = Kilograms where 0.1 <= it <= 1_000_000
 pub type ClusterSize = Int where 1 <= it <= 1_000
 pub type MaxPerCluster = Int where it >= 0
+pub type TreeCount = Int where 1 <= it <= 1_000_000
 
 type Days = Int where 1 <= it <= 365
 type Amount = F64 where 0.0 <= it <= 10_000.0, "must be 0 to 10000"
@@ -44,6 +45,7 @@ pub data Description {
   name: Text,
   max_per_cluster: MaxPerCluster,
   tray_kg: TrayWeight = 18,
+  trees: TreeCount? = none,
   growth: Growth,
   grades: List<Grade>,
   branches: List<Branch>,
@@ -56,6 +58,7 @@ pub type Tree {
   pub readonly name: Text,
   pub readonly max_per_cluster: MaxPerCluster,
   pub readonly tray_kg: TrayWeight,
+  pub readonly trees: TreeCount?,
   pub readonly growth: Growth,
   pub readonly grades: Grades,
   pub readonly branches: List<Branch>,
@@ -122,6 +125,7 @@ pub fn Tree.new(description: Description) -> Tree {
       and is_permutation(result.grades.ascending, description.grades)
       and result.max_per_cluster == description.max_per_cluster
       and result.tray_kg == description.tray_kg
+      and result.trees == description.trees
       and result.name == description.name
   }
 
@@ -154,6 +158,7 @@ pub fn Tree.new(description: Description) -> Tree {
     name: description.name,
     max_per_cluster: description.max_per_cluster,
     tray_kg: description.tray_kg,
+    trees: description.trees,
     growth: description.growth,
     grades: ordered,
     branches: description.branches,

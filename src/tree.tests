@@ -140,3 +140,13 @@ test "a wrong, missing or misspelled figure is refused, with its line" {
     == `line 9: "branches[1].max_load_kg": must have at most 3 digits after the point`
   expect complaint("[4]", "[4") == "must be JSON, but has a syntax error at line 11, column 56"
 }
+
+test "a block is optional, and has a whole number of trees from 1 to a million" {
+  field = `"max_per_cluster": 2,`
+  expect parse(text).trees is none
+  trees = each(1, 1_000_000)
+  expect parse(text.replace(field, "{field} \"trees\": {trees},")).trees == trees
+
+  bad = each("0", "-1", "1000001", "1.5", "true", `"many"`, "[1]", "1e30")
+  expect complaint(field, "{field} \"trees\": {bad},").starts_with(`line 2: "trees": `)
+}
