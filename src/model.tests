@@ -1,5 +1,6 @@
-// A slow, plain version of the growth model, from README.md and the equations at the top of
-// sugar.stet. It calls none of the program's code, and solves the equations another way.
+// A slow, plain version of the growth model and the spread of sizes, from README.md and the
+// equations at the top of sugar.stet. It calls none of the program's code, and solves them another
+// way.
 import math { pi }
 import ./tree { Description }
 
@@ -18,6 +19,38 @@ pub fn apple_grams(described: Description, kept: [List<Int>]) -> List<List<F64>>
 pub fn season_sugar(described: Description) -> F64 {
   sunlit_m2 = described.branches.sum(branch => branch.leaf_m2 * branch.sunlight)
   sunlit_m2 * described.growth.leaf_sugar_grams_per_m2_day * F64(described.growth.days_to_harvest)
+}
+
+pub data Portion { apples: F64, milligrams: F64 }
+
+// Returns the share of an apple that's lighter than `edge`, by adding up thin slices of the curve.
+// Both weights are in milligrams.
+pub fn lighter_than(edge: Int, average: Int, spread: F64) -> Portion {
+  deviation = spread * F64(average)
+  if deviation == 0.0 {
+    apples = if average < edge { 1.0 } else { 0.0 }
+    return Portion { apples, milligrams: apples * F64(average) }
+  }
+
+  all = slices_up_to(3.0, F64(average), deviation).apples
+  some_of = slices_up_to((F64(edge - average) / deviation).clamp(-3.0, 3.0), F64(average), deviation)
+  Portion { apples: some_of.apples / all, milligrams: some_of.milligrams / all }
+}
+
+// Simpson's rule, from three standard deviations below the average to `end`.
+fn slices_up_to(end: F64, average: F64, deviation: F64) -> Portion {
+  slices = 400
+  width = (end + 3.0) / F64(slices)
+  var total = Portion { apples: 0.0, milligrams: 0.0 }
+  for at in 0..=slices {
+    z = F64(at) * width - 3.0
+    times = if at == 0 or at == slices { 1.0 } else if at % 2 == 1 { 4.0 } else { 2.0 }
+    apples = times * width * (-z * z / 2.0).exp()
+    total.apples += apples
+    total.milligrams += apples * (average + z * deviation)
+  }
+
+  total
 }
 
 // Returns the position of the branch that this one grows from, or none for the trunk.
