@@ -1,7 +1,7 @@
 // Checks a printed report against the description alone. A worker follows the words, the plain
 // model grows what's left, and every cell is worked out again from that.
 import ./grades { Grade }
-import ./model
+import ./model { Portion }
 import ./tree { Description }
 import ./worker
 
@@ -17,6 +17,7 @@ pub fn check(described: Description, report: Str) -> Harvest {
   grams = model.apple_grams(described, kept)
   milligrams = List.filled_by(kept.size, at => weigh_each(kept[at], grams[at]))
   apples = milligrams.flat_map(own => own)
+  has_spread = described.growth.size_spread > 0
   if described.trees is some(trees) {
     expect parts[6] == "Trees in the block: {trees}"
     check_block(described, trees, apples, rows(parts[7]))
@@ -24,7 +25,11 @@ pub fn check(described: Description, report: Str) -> Harvest {
 
   Harvest {
     is_borne: check_sizes(described, milligrams, rows(parts[3])),
-    value: check_trays(described, apples, rows(parts[4])),
+    value: if has_spread {
+      check_shares(described, apples, rows(parts[4]))
+    } else {
+      check_trays(described, apples, rows(parts[4]))
+    },
   }
 }
 
@@ -145,11 +150,85 @@ fn totals(described: Description, name: Str, apples: [Int]) -> List<Text> {
   [name, "{apples.size}", weight, hundredths(packed, tray), "${hundredths(earned, 100 * tray)}"]
 }
 
+// Returns the whole tree's value.
+fn check_shares(described: Description, apples: [Int], table: [List<Text>]) -> Text {
+  listed = described.grades.sorted_by(grade => grade.from_grams)
+  expect table.map(row => row[0])
+    == listed.reversed().map(grade => grade.name) + ["undersized", "Whole tree"]
+
+  tray = F64(described.tray_kg) * 1e6
+  slack = slack_milligrams(described, apples)
+  var packed = 0.0, earned = 0.0
+  for at, grade in listed.reversed() {
+    share = share_of(described, apples, grade)
+    price = F64(grade.price_per_tray)
+    expect_near(table[at][1], share.apples, 1.1e-6 * F64(apples.size))
+    expect_near(table[at][2], share.milligrams / 1e6, slack / 1e6)
+    expect_near(table[at][3], share.milligrams / tray, slack / tray)
+    expect_near(
+      table[at][4].trim_prefix("$"),
+      share.milligrams / tray * price,
+      slack / tray * price,
+    )
+    packed += share.milligrams
+    earned += share.milligrams / tray * price
+  }
+
+  [undersized, whole] = table[listed.size..] else panic("the rows' names were checked")
+  small = share_of(described, apples, none)
+  expect_near(undersized[1], small.apples, 1.1e-6 * F64(apples.size))
+  expect_near(undersized[2], small.milligrams / 1e6, slack / 1e6)
+  expect undersized[3] == "0.00" and undersized[4] == "$0.00"
+
+  expect whole[1] == "{apples.size}.00" and whole[2] == hundredths(apples.sum(), 1_000_000)
+  expect_near(whole[3], packed / tray, slack / tray)
+  expect_near(
+    whole[4].trim_prefix("$"),
+    earned,
+    slack / tray * listed.sum(grade => F64(grade.price_per_tray)),
+  )
+  whole[4]
+}
+
+// Returns a grade's share of these apples, or the undersized share if it's none.
+fn share_of(described: Description, apples: [Int], grade: Grade?) -> Portion {
+  from = grade?.from_grams.units else 0
+  larger = described.grades.filter(other => grade is none or other.from_grams.units > from)
+  to = larger.map(other => other.from_grams.units).min() else 1_000_000_000
+
+  spread = F64(described.growth.size_spread)
+  var total = Portion { apples: 0.0, milligrams: 0.0 }
+  for apple in apples {
+    (lower, upper) =
+      (model.lighter_than(from, apple, spread), model.lighter_than(to, apple, spread))
+    total.apples += upper.apples - lower.apples
+    total.milligrams += upper.milligrams - lower.milligrams
+  }
+
+  total
+}
+
+// With a spread, the program works each apple's share to a milligram, and the model doesn't round.
+fn slack_milligrams(described: Description, apples: [Int]) -> F64 {
+  if described.growth.size_spread == 0 { 0.0 } else { 1.02 * F64(apples.size) }
+}
+
+// The cell is the nearest hundredth to some number that's within `slack` of `exact`.
+fn expect_near(cell: Str, exact: F64, slack: F64) {
+  shown = cell.to_float() else panic("{cell} isn't a number")
+  expect cell == shown.to_fixed(2) and (shown - exact).abs() <= 0.005 + slack + 1e-12
+}
+
 fn check_block(described: Description, trees: Int, apples: [Int], table: [List<Text>]) {
+  tray = F64(described.tray_kg.units * 1_000)
+  slack = slack_milligrams(described, apples)
   var expected = List<List<Text>>(), all_trays = 0, all_cents = 0
-  for grade in reverse described.grades.sorted_by(listed => listed.from_grams) {
-    graded = apples.filter(apple => grade_of(described, apple) == grade)
-    trays = graded.sum() * trees / (described.tray_kg.units * 1_000)
+  for at, grade in described.grades.sorted_by(listed => listed.from_grams).reversed() {
+    weight = share_of(described, apples, grade).milligrams
+    trays = table[at][1].to_int() else panic("full trays are a whole number")
+    expect F64(trays) * tray <= (weight + slack) * F64(trees)
+    expect F64(trays + 1) * tray > (weight - slack) * F64(trees)
+
     cents = trays * grade.price_per_tray.units
     expected.push([grade.name, "{trays}", "${hundredths(cents, 100)}"])
     all_trays += trays

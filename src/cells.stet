@@ -32,11 +32,16 @@ spec fn tells_bin(row: [Text], tree: Tree, title: [u8], bin: Bin, packed: Int) -
   tray = tree.tray_kg.units * 1_000
   row is [name, apples, weight_kg, trays, value]
     and name == title
-    and parsed_int(apples) == bin.apples
+    and shows_apples(apples, tree, bin.apples.units)
     and shows_ratio(weight_kg, bin.weight.units, 1_000_000)
     and shows_ratio(trays, packed, tray)
     and value.starts_with("$")
     and shows_ratio(value.bytes[1..], bin.worth, 100 * tray)
+}
+
+spec fn shows_apples(cell: [u8], tree: Tree, millionths: Int) -> Bool {
+  if tree.growth.size_spread > 0 { return shows_ratio(cell, millionths, 1_000_000) }
+  millionths % 1_000_000 != 0 or parsed_int(cell) == millionths / 1_000_000
 }
 
 spec fn tells_sale(row: [Text], title: [u8], trays: Int, cents: Int) -> Bool {

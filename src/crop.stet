@@ -2,12 +2,12 @@
 part proofs/loads, proofs/weights
 
 import math { pi }
-import ./grades { AppleWeight, Grades, Grams, Worth }
+import ./grades { AppleWeight, Grams, Worth }
 import ./sugar
 import ./thinning { Kept }
 import ./tree { ClusterSize, Growth, Tree }
 
-// The apples on one cluster all reach the same weight.
+// The apples on one cluster all have the same predicted weight, which is an average.
 pub data Cluster { kept: Kept, apple: AppleWeight }
 
 pub data BranchCrop { kept: Int, pulled: Int, clusters: List<Cluster> }
@@ -26,7 +26,7 @@ pub spec fn is_crop_of(tree: Tree, crop: Crop) -> Bool {
     })
     and are_weights_of(tree, crop.branches)
     and are_loads_of(tree, crop.branches, crop.loads)
-    and crop.worth == crop.branches.sum(branch => exact_worth(tree.grades, branch))
+    and crop.worth == crop.branches.sum(branch => exact_worth(tree, branch))
 }
 
 pub spec fn is_thinning_of(start: [ClusterSize], limit: Int, branch: BranchCrop) -> Bool {
@@ -102,8 +102,10 @@ pub spec fn milligrams(branch: BranchCrop) -> Int {
   branch.clusters.sum(cluster => cluster.kept * cluster.apple.units)
 }
 
-pub spec fn exact_worth(prices: Grades, branch: BranchCrop) -> Int {
-  branch.clusters.sum(cluster => cluster.kept * prices.worth(cluster.apple))
+pub spec fn exact_worth(tree: Tree, branch: BranchCrop) -> Int {
+  branch.clusters.sum(cluster => {
+    cluster.kept * grades.earned_by_shares(tree.grades, cluster.apple, tree.growth.size_spread)
+  })
 }
 
 // Returns the most apples that the grower's maximum lets a branch keep.
@@ -175,7 +177,7 @@ fn ripen(tree: Tree, take branches: List<BranchCrop>) -> Crop {
   prove identical(pools_of(tree, branches), pools)
 
   loads = limb_loads(tree, branches)
-  worth = branches.sum(branch => branch.worth(tree.grades))
+  worth = branches.sum(branch => branch.worth(tree))
   Crop { branches, loads, worth }
 }
 
@@ -236,10 +238,11 @@ pub fn BranchCrop.smallest_apple(self) -> Grams? {
   if fullest.kept == 0 { none } else { fullest.apple }
 }
 
-fn BranchCrop.worth(self, prices: Grades) -> Worth {
-  claim result == exact_worth(prices, self)
+fn BranchCrop.worth(self, tree: Tree) -> Worth {
+  claim result == exact_worth(tree, self)
 
-  @clusters.sum(cluster => cluster.kept * prices.worth(cluster.apple))
+  spread = tree.growth.size_spread
+  @clusters.sum(cluster => cluster.kept * tree.grades.average_worth(cluster.apple, spread))
 }
 
 fn limb_loads(tree: Tree, branches: [BranchCrop]) -> List<Grams> {

@@ -1,6 +1,7 @@
 // The packhouse's size grades, and what an apple is worth in them.
 import json { Json }
 import unicode
+import ./sizes { Share, SizeSpread }
 
 pub type Grams = Decimal(3)
 pub type Dollars = Decimal(2)
@@ -86,6 +87,7 @@ pub fn Grades.find(self, weight: AppleWeight) -> Size? {
   @ascending.find_last_where(grade => grade.from_grams <= weight)
 }
 
+// Returns the worth of an apple that has just this weight.
 pub fn Grades.worth(self, weight: AppleWeight) -> Worth {
   // An apple below the smallest grade is worth nothing.
   claim if every grade in @ascending { weight < grade.from_grams } { result == 0 }
@@ -97,4 +99,66 @@ pub fn Grades.worth(self, weight: AppleWeight) -> Worth {
 
   at = @find(weight) else return 0
   weight.units * @ascending[at].price_per_tray.units
+}
+
+// Returns the share of an apple that's in a grade, or that's undersized if the grade is none.
+pub fn Grades.share(self, grade: Size?, average: AppleWeight, spread: SizeSpread) -> Share {
+  claim never panics
+  claim 0 <= result.apples <= 1 and 0 <= result.weight <= average
+
+  // With no spread, the whole apple is in the grade of its average.
+  claim if spread == 0 {
+    result == if @find(average) == grade { Share { apples: 1, weight: average } } else { Share {} }
+  }
+
+  at = grade else return @below(0, average, spread)
+  lower = @below(at, average, spread)
+  upper = @below(at + 1, average, spread)
+  Share { apples: upper.apples - lower.apples, weight: upper.weight - lower.weight }
+}
+
+// Returns the share of an apple that misses the grade at `at`. Past the largest, that's all of it.
+fn Grades.below(self, at: Int, average: AppleWeight, spread: SizeSpread) -> Share {
+  grade = @ascending.get(at) else return Share { apples: 1, weight: average }
+  sizes.lighter_than(grade.from_grams, average, spread)
+}
+
+// A share is paid by weight at its grade's price, and the undersized one earns nothing.
+pub spec fn earned(prices: Grades, grade: Size?, milligrams: Int) -> Int {
+  if grade is some(at) and prices.ascending.get(at) is some(paid) {
+    milligrams * paid.price_per_tray.units
+  } else {
+    0
+  }
+}
+
+pub spec fn earned_by_shares(prices: Grades, average: AppleWeight, spread: SizeSpread) -> Int {
+  earned_below(prices, prices.ascending.size, average, spread)
+}
+
+// What the shares in the smallest `count` grades earn.
+pub spec fn earned_below(
+  prices: Grades,
+  count: Size,
+  average: AppleWeight,
+  spread: SizeSpread,
+) -> Int {
+  range_list(0, count)
+    .sum(at => earned(prices, Size.of(at), prices.share(Size.of(at), average, spread).weight.units))
+}
+
+// Returns what an apple is worth on average, over all the weights that it may have.
+pub fn Grades.average_worth(self, average: AppleWeight, spread: SizeSpread) -> Worth {
+  claim result == earned_by_shares(self, average, spread)
+
+  if spread == 0 { return @worth(average) }
+
+  var worth = i128(0), lower = @below(0, average, spread).weight
+  for at, grade in @ascending {
+    upper = @below(at + 1, average, spread).weight
+    worth += (upper - lower).units * grade.price_per_tray.units
+    lower = upper
+  }
+
+  worth
 }

@@ -33,7 +33,8 @@ pub fn lighter_than(edge: Int, average: Int, spread: F64) -> Portion {
   }
 
   all = slices_up_to(3.0, F64(average), deviation).apples
-  some_of = slices_up_to((F64(edge - average) / deviation).clamp(-3.0, 3.0), F64(average), deviation)
+  some_of =
+    slices_up_to((F64(edge - average) / deviation).clamp(-3.0, 3.0), F64(average), deviation)
   Portion { apples: some_of.apples / all, milligrams: some_of.milligrams / all }
 }
 

@@ -2,6 +2,7 @@
 import random
 import ./crop { Crop }
 import ./grades { Dollars, Grade, Grams }
+import ./sizes { SizeSpread }
 import ./tree { Branch, ClusterSize, Description, Growth, Kilograms, Load, Tree }
 
 pub fn branch(
@@ -31,6 +32,10 @@ pub fn describe(branches: [Branch]) -> Description {
     ],
     branches,
   }
+}
+
+pub fn with_spread(described: Description, size_spread: SizeSpread) -> Description {
+  Description { ..described, growth: Growth { ..described.growth, size_spread } }
 }
 
 type Apples = Int where 1 <= it <= 5

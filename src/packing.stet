@@ -2,12 +2,13 @@
 part proofs/bins
 
 import ./crop { BranchCrop, Cluster, Crop, is_crop_of }
-import ./grades { Dollars, Grades, Grams, Worth }
+import ./grades { Dollars, Grams, Worth }
+import ./sizes { Apples }
 import ./tree { Tree }
 
 pub type Trays = Decimal(2)
 
-pub data Bin { apples: Int = 0, weight: Grams = 0, worth: Worth = 0 }
+pub data Bin { apples: Apples = 0, weight: Grams = 0, worth: Worth = 0 }
 
 // `graded` has a bin for each grade, from the smallest up.
 pub data Packout { graded: List<Bin>, undersized: Bin, whole: Bin }
@@ -15,9 +16,9 @@ pub data Packout { graded: List<Bin>, undersized: Bin, whole: Bin }
 pub spec fn is_packout_of(tree: Tree, picked: Crop, packout: Packout) -> Bool {
   Packout { graded, undersized, whole } = packout
   graded.size == tree.grades.ascending.size
-    and (every grade, bin in graded { is_bin_of(tree.grades, picked.branches, grade, bin) })
-    and is_bin_of(tree.grades, picked.branches, none, undersized)
-    and whole.apples == picked.branches.sum(own => own.kept)
+    and (every grade, bin in graded { is_bin_of(tree, picked.branches, grade, bin) })
+    and is_bin_of(tree, picked.branches, none, undersized)
+    and whole.apples.units == 1_000_000 * picked.branches.sum(own => own.kept)
     and whole.weight.units == picked.branches.sum(own => crop.milligrams(own))
     and whole.worth == picked.worth
 }
@@ -25,36 +26,42 @@ pub spec fn is_packout_of(tree: Tree, picked: Crop, packout: Packout) -> Bool {
 // Nothing is lost or counted twice.
 pub spec fn adds_up(packout: Packout) -> Bool {
   Packout { graded, undersized, whole } = packout
-  graded.sum(bin => bin.apples) + undersized.apples == whole.apples
+  graded.sum(bin => bin.apples.units) + undersized.apples.units == whole.apples.units
     and graded.sum(bin => bin.weight.units) + undersized.weight.units == whole.weight.units
     and graded.sum(bin => bin.worth) + undersized.worth == whole.worth
 }
 
-// The bin has just the apples of that grade.
-pub spec fn is_bin_of(prices: Grades, branches: [BranchCrop], grade: Size?, bin: Bin) -> Bool {
-  bin.apples == binned(prices, branches, grade, :apples)
-    and bin.weight.units == binned(prices, branches, grade, :milligrams)
-    and bin.worth == binned(prices, branches, grade, :worth)
+// No amount is negative, and only a spread of sizes puts part of an apple in a bin.
+pub spec fn is_real(tree: Tree, bin: Bin) -> Bool {
+  bin.apples >= 0
+    and bin.weight >= 0
+    and (tree.growth.size_spread > 0 or bin.apples.units % 1_000_000 == 0)
 }
 
-pub type Measure = apples | milligrams | worth
+// The bin has just that grade's share of each apple.
+pub spec fn is_bin_of(tree: Tree, branches: [BranchCrop], grade: Size?, bin: Bin) -> Bool {
+  bin.apples.units == binned(tree, branches, grade, :millionths)
+    and bin.weight.units == binned(tree, branches, grade, :milligrams)
+    and bin.worth == binned(tree, branches, grade, :worth)
+}
 
-pub spec fn amount(prices: Grades, cluster: Cluster, measure: Measure) -> Int {
-  match measure {
-    :apples => cluster.kept
-    :milligrams => cluster.kept * cluster.apple.units
-    :worth => cluster.kept * prices.worth(cluster.apple)
+pub type Measure = millionths | milligrams | worth
+
+pub spec fn binned(tree: Tree, branches: [BranchCrop], grade: Size?, measure: Measure) -> Int {
+  branches.sum(own => in_grade(tree, own.clusters, grade, measure))
+}
+
+pub spec fn in_grade(tree: Tree, clusters: [Cluster], grade: Size?, measure: Measure) -> Int {
+  clusters.sum(cluster => amount(tree, cluster, grade, measure))
+}
+
+pub spec fn amount(tree: Tree, cluster: Cluster, grade: Size?, measure: Measure) -> Int {
+  share = tree.grades.share(grade, cluster.apple, tree.growth.size_spread)
+  cluster.kept * match measure {
+    :millionths => share.apples.units
+    :milligrams => share.weight.units
+    :worth => grades.earned(tree.grades, grade, share.weight.units)
   }
-}
-
-pub spec fn binned(prices: Grades, branches: [BranchCrop], grade: Size?, measure: Measure) -> Int {
-  branches.sum(own => in_grade(prices, own.clusters, grade, measure))
-}
-
-pub spec fn in_grade(prices: Grades, clusters: [Cluster], grade: Size?, measure: Measure) -> Int {
-  clusters.sum(cluster => {
-    if prices.find(cluster.apple) == grade { amount(prices, cluster, measure) } else { 0 }
-  })
 }
 
 pub fn pack(tree: Tree, picked: Crop) -> Packout {
@@ -62,6 +69,7 @@ pub fn pack(tree: Tree, picked: Crop) -> Packout {
   claim is_packout_of(tree, picked, result)
   claim adds_up(result) by { bins_add_up(tree, picked, result) }
   claim result.undersized.worth == 0
+  claim is_real(tree, result.undersized) and every bin in result.graded { is_real(tree, bin) }
 
   // Each grade is paid by weight, at its own price.
   claim every grade, bin in result.graded {
@@ -74,46 +82,37 @@ pub fn pack(tree: Tree, picked: Crop) -> Packout {
     graded: List.filled_by(tree.grades.ascending.size, grade => collect(tree, branches, grade)),
     undersized: collect(tree, branches, none),
     whole: Bin {
-      apples: branches.sum(own => own.kept),
+      apples: Apples(branches.sum(own => own.kept)),
       weight: picked.loads[0],
       worth: picked.worth,
     },
   }
 }
 
-// Returns the apples on these branches that are in a grade, or that are undersized if it's none.
+// Returns a grade's share of the apples on these branches, or the undersized share if it's none.
 fn collect(tree: Tree, branches: [BranchCrop], grade: Size?) -> Bin {
-  claim is_bin_of(tree.grades, branches, grade, result)
-  claim if grade is some(at) and tree.grades.ascending.get(at) is some(paid) {
-    result.worth == result.weight.units * paid.price_per_tray.units
-  }
+  claim is_bin_of(tree, branches, grade, result) and is_real(tree, result)
+  claim result.worth == grades.earned(tree.grades, grade, result.weight.units)
 
-  // Undersized apples earn nothing.
-  claim if grade is none { result.worth == 0 }
-
+  price = if grade is some(at) { tree.grades.ascending[at].price_per_tray.units } else { 0 }
   var bin = Bin {}
   for at, branch in branches {
-    invariant is_bin_of(tree.grades, branches[..at], grade, bin)
-    invariant if grade is some(own) and tree.grades.ascending.get(own) is some(paid) {
-      bin.worth == bin.weight.units * paid.price_per_tray.units
-    }
+    invariant is_bin_of(tree, branches[..at], grade, bin) and is_real(tree, bin)
+    invariant bin.worth == bin.weight.units * price
 
     spec before = bin
     for done, cluster in branch.clusters {
-      invariant bin.apples
-        == before.apples + in_grade(tree.grades, branch.clusters[..done], grade, :apples)
+      invariant bin.apples.units
+        == before.apples.units + in_grade(tree, branch.clusters[..done], grade, :millionths)
       invariant bin.weight.units
-        == before.weight.units + in_grade(tree.grades, branch.clusters[..done], grade, :milligrams)
-      invariant bin.worth
-        == before.worth + in_grade(tree.grades, branch.clusters[..done], grade, :worth)
-      invariant if grade is some(own) and tree.grades.ascending.get(own) is some(paid) {
-        bin.worth == bin.weight.units * paid.price_per_tray.units
-      }
+        == before.weight.units + in_grade(tree, branch.clusters[..done], grade, :milligrams)
+      invariant bin.worth == before.worth + in_grade(tree, branch.clusters[..done], grade, :worth)
+      invariant bin.worth == bin.weight.units * price and is_real(tree, bin)
 
-      if tree.grades.find(cluster.apple) != grade { continue }
-      bin.apples += cluster.kept
-      bin.weight += cluster.apple * cluster.kept
-      bin.worth += cluster.kept * tree.grades.worth(cluster.apple)
+      share = tree.grades.share(grade, cluster.apple, tree.growth.size_spread)
+      bin.apples += share.apples * cluster.kept
+      bin.weight += share.weight * cluster.kept
+      bin.worth += i128(share.weight.units) * price * cluster.kept
     }
   }
 

@@ -1,5 +1,6 @@
 import ./crop { Cluster, Crop }
-import ./orchard { DrawnTree, branch, describe }
+import ./orchard { DrawnTree, any_thinning, branch, describe, varied, with_spread }
+import ./sizes { SizeSpread }
 import ./tree { Branch }
 
 fn any_tree() -> Tree { Tree(describe([branch("trunk", none, 0.0, [])])) }
@@ -33,9 +34,23 @@ test "the bins add up to the whole crop" (drawn: DrawnTree) {
   full = Crop.fullest(tree)
   choices: List<Size?> = [none, 0, 1, 2]
   bins = choices.map(grade => collect(tree, full.branches, grade))
-  expect bins.sum(bin => bin.apples) == full.branches.sum(own => own.kept)
+  expect bins.sum(bin => bin.apples) == Apples(full.branches.sum(own => own.kept))
   expect bins.sum(bin => bin.weight) == full.loads[0]
   expect bins.sum(bin => bin.worth) == full.worth
+}
+
+test "with a spread the bins add up exactly too, and none is negative" (
+  seed: u32,
+  spread: SizeSpread,
+) {
+  tree = Tree(with_spread(varied(seed), spread))
+  picked = any_thinning(tree, seed)
+  packout = pack(tree, picked)
+  bins = packout.graded + [packout.undersized]
+  expect bins.sum(bin => bin.apples) == Apples(picked.branches.sum(own => own.kept))
+  expect bins.sum(bin => bin.weight) == picked.loads[0]
+  expect bins.sum(bin => bin.worth) == picked.worth
+  expect bins.all(bin => bin.apples >= 0 and bin.weight >= 0) and packout.undersized.worth == 0
 }
 
 test "a crop is packed into a bin for each grade, and one for the whole tree" {

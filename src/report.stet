@@ -12,7 +12,7 @@ import ./side_branches
 import ./tree { Branch, Tree }
 
 type Row = List<Text>
-type ShownKilograms = Decimal(2)
+type Hundredths = Decimal(2)
 
 // `least` is the crop with no more thinning than the limits demand, for comparison.
 pub fn write(tree: Tree, chosen: Crop, least: Crop) -> Text {
@@ -146,8 +146,14 @@ fn tray_rows(tree: Tree, packout: Packout) -> List<Row> {
 fn tray_row(tree: Tree, name: Str, bin: Bin, packed: Grams) -> Row {
   claim tells_bin(result, tree, name, bin, packed.units)
 
+  apples = if tree.growth.size_spread == 0 {
+    "{bin.apples.to_int(:half_up)}"
+  } else {
+    hundredths(bin.apples.units)
+  }
+
   trays = packing.trays(tree, packed)
-  [name, "{bin.apples}", kilograms(bin.weight), "{trays}", "${packing.dollars(tree, bin.worth)}"]
+  [name, apples, kilograms(bin.weight), "{trays}", "${packing.dollars(tree, bin.worth)}"]
 }
 
 fn verdict(tree: Tree, chosen: Crop, least: Crop) -> Text {
@@ -197,8 +203,10 @@ fn block_row(name: Str, sale: Sale) -> Row {
   [name, "{sale.trays}", "${sale.cents / 100}.{Int(sale.cents % 100).zero_pad(2)}"]
 }
 
-fn kilograms(weight: Grams) -> Text {
-  claim shows_ratio(result, weight.units, 1_000_000)
+fn kilograms(weight: Grams) -> Text { hundredths(weight.units) }
 
-  "{ShownKilograms.from_ratio(weight.units, 1_000_000, :half_up) else panic("it only shrinks")}"
+fn hundredths(millionths: Int) -> Text {
+  claim shows_ratio(result, millionths, 1_000_000)
+
+  "{Hundredths.from_ratio(millionths, 1_000_000, :half_up) else panic("it only shrinks")}"
 }

@@ -1,5 +1,6 @@
 import ./audit
-import ./orchard { any_thinning, branch, describe, varied }
+import ./orchard { any_thinning, branch, describe, varied, with_spread }
+import ./sizes { SizeSpread }
 import ./tree { Branch, Description }
 
 fn unthinned(branches: [Branch]) -> Text {
@@ -70,6 +71,24 @@ test "the block's cells follow too, and the rest of the report is as it was" (
   text = write(many, any_thinning(many, seed), Crop.fullest(many))
   _ = audit.check(described, text)
   expect text.starts_with(write(one, any_thinning(one, seed), Crop.fullest(one)) + "\nTrees in")
+}
+
+test "every cell follows with a spread of sizes too" (
+  seed: u32,
+  spread: SizeSpread,
+  trees: tree.TreeCount?,
+) {
+  described = Description { ..with_spread(varied(seed), spread), trees }
+  sample = Tree(described)
+  thinned = any_thinning(sample, seed)
+  full = Crop.fullest(sample)
+  text = write(sample, thinned, full)
+  _ = audit.check(described, text)
+
+  other = audit.check(described, write(sample, full, full))
+  expect text.contains(
+    if thinned.worth == 0 { "worth anything.\n" } else { "would be worth {other.value}.\n" }
+  )
 }
 
 // 1,000 apples of 10 kg fill 100,000 trays of 100 g.

@@ -4,6 +4,7 @@ import json { Json }
 import scan
 import unicode
 import ./grades { AppleWeight, BadName, Grade, Grades, SameWeight }
+import ./sizes { SizeSpread }
 
 pub type Kilograms = Decimal(3)
 pub type Load = Kilograms where 0 <= it <= 1_000_000
@@ -28,6 +29,7 @@ pub data Growth {
   half_saturation: PositiveFraction = 0.1,
   cluster_crowding: Fraction = 0.08,
   wood_conductance: PositiveAmount = 10.0,
+  size_spread: SizeSpread = 0,
 } where fruitlet_grams <= full_size_grams, "fruitlet_grams is above full_size_grams"
 
 pub data Branch {

@@ -150,3 +150,15 @@ test "a block is optional, and has a whole number of trees from 1 to a million" 
   bad = each("0", "-1", "1000001", "1.5", "true", `"many"`, "[1]", "1e30")
   expect complaint(field, "{field} \"trees\": {bad},").starts_with(`line 2: "trees": `)
 }
+
+test "a spread of sizes is 0 unless it's given, and is 0 to 0.3 with three decimal places" {
+  field = `"fruitlet_grams": 10,`
+  expect parse(text).growth.size_spread == 0
+  spread = SizeSpread.units(each(0, 1, 125, 300))
+  expect parse(text.replace(field, "{field} \"size_spread\": {spread},")).growth.size_spread
+    == spread
+
+  bad = each("0.301", "-0.001", "0.1234", "15", "null", "true", `"wide"`)
+  expect complaint(field, "{field} \"size_spread\": {bad},")
+    .starts_with(`line 3: "growth.size_spread": `)
+}

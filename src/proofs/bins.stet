@@ -1,20 +1,29 @@
-// Why the bins add up: each apple is in one grade, or else is undersized.
+// Why the bins add up: each apple's shares do, and each share goes into one bin.
 part of packing
 
 proof fn bins_add_up(tree: Tree, picked: Crop, packout: Packout) {
   require is_crop_of(tree, picked), is_packout_of(tree, picked, packout)
   claim adds_up(packout)
 
-  measure_adds_up(tree, picked, packout, :apples)
+  measure_adds_up(tree, picked, packout, :millionths)
   measure_adds_up(tree, picked, packout, :milligrams)
   measure_adds_up(tree, picked, packout, :worth)
 }
 
 spec fn measured(bin: Bin, measure: Measure) -> Int {
   match measure {
-    :apples => bin.apples
+    :millionths => bin.apples.units
     :milligrams => bin.weight.units
     :worth => bin.worth
+  }
+}
+
+// A cluster's apples before they're sorted.
+spec fn unsorted(tree: Tree, cluster: Cluster, measure: Measure) -> Int {
+  cluster.kept * match measure {
+    :millionths => 1_000_000
+    :milligrams => cluster.apple.units
+    :worth => grades.earned_by_shares(tree.grades, cluster.apple, tree.growth.size_spread)
   }
 }
 
@@ -23,63 +32,56 @@ proof fn measure_adds_up(tree: Tree, picked: Crop, packout: Packout, measure: Me
   claim packout.graded.sum(bin => measured(bin, measure)) + measured(packout.undersized, measure)
     == measured(packout.whole, measure)
 
-  prices = tree.grades
+  positions = range_list(0, tree.grades.ascending.size)
   branches = picked.branches
-  each_branch_is_sorted_once(prices, branches, measure)
+  each_branch_is_sorted_once(tree, branches, measure)
   prove every grade, bin in packout.graded {
-    measured(bin, measure) == binned(prices, branches, grade, measure)
+    measured(bin, measure) == binned(tree, branches, grade, measure)
   }
 
   prove packout.graded.map(bin => measured(bin, measure))
-    == range_list(0, prices.ascending.size).map(grade => binned(prices, branches, grade, measure))
+    == positions.map(grade => binned(tree, branches, Size.of(grade), measure))
   prove packout.graded.sum(bin => measured(bin, measure))
-    == range_list(0, prices.ascending.size).sum(grade => binned(prices, branches, grade, measure))
+    == positions.sum(grade => binned(tree, branches, Size.of(grade), measure))
   prove measured(packout.whole, measure)
-      == branches.sum(own => own.clusters.sum(cluster => amount(prices, cluster, measure))) by {
+      == branches.sum(own => own.clusters.sum(cluster => unsorted(tree, cluster, measure))) by {
     cases measure
   }
 }
 
-proof fn each_branch_is_sorted_once(prices: Grades, branches: [BranchCrop], measure: Measure) {
-  claim range_list(0, prices.ascending.size).sum(grade => binned(prices, branches, grade, measure))
-      + binned(prices, branches, none, measure)
-    == branches.sum(own => own.clusters.sum(cluster => amount(prices, cluster, measure)))
+proof fn each_branch_is_sorted_once(tree: Tree, branches: [BranchCrop], measure: Measure) {
+  spec positions = range_list(0, tree.grades.ascending.size)
+  claim positions.sum(grade => binned(tree, branches, Size.of(grade), measure))
+      + binned(tree, branches, none, measure)
+    == branches.sum(own => own.clusters.sum(cluster => unsorted(tree, cluster, measure)))
 
-  positions = range_list(0, prices.ascending.size)
   sum_by_rows_or_columns(
     positions,
     branches,
-    (grade, own) => in_grade(prices, own.clusters, Size.of(grade), measure),
-    grade => binned(prices, branches, Size.of(grade), measure),
-    own => positions.sum(grade => in_grade(prices, own.clusters, Size.of(grade), measure)),
+    (grade, own) => in_grade(tree, own.clusters, Size.of(grade), measure),
+    grade => binned(tree, branches, Size.of(grade), measure),
+    own => positions.sum(grade => in_grade(tree, own.clusters, Size.of(grade), measure)),
   )
   prove every own in branches {
-    positions.sum(grade => in_grade(prices, own.clusters, Size.of(grade), measure))
-        + in_grade(prices, own.clusters, none, measure)
-      == own.clusters.sum(cluster => amount(prices, cluster, measure))
+    positions.sum(grade => in_grade(tree, own.clusters, Size.of(grade), measure))
+        + in_grade(tree, own.clusters, none, measure)
+      == own.clusters.sum(cluster => unsorted(tree, cluster, measure))
   } by {
-    each_cluster_is_sorted_once(prices, own.clusters, measure, prices.ascending.size)
+    each_cluster_is_sorted_once(tree, own.clusters, measure)
   }
 }
 
-// This covers the undersized apples, and those in the smallest `count` grades.
-proof fn each_cluster_is_sorted_once(
-  prices: Grades,
-  clusters: [Cluster],
-  measure: Measure,
-  count: Size,
-) {
-  claim range_list(0, count).sum(grade => in_grade(prices, clusters, grade, measure))
-      + in_grade(prices, clusters, none, measure)
-    == clusters.sum(cluster => {
-      if prices.find(cluster.apple) is some(grade) and grade >= count {
-        0
-      } else {
-        amount(prices, cluster, measure)
-      }
-    })
+proof fn each_cluster_is_sorted_once(tree: Tree, clusters: [Cluster], measure: Measure) {
+  spec positions = range_list(0, tree.grades.ascending.size)
+  claim positions.sum(grade => in_grade(tree, clusters, Size.of(grade), measure))
+      + in_grade(tree, clusters, none, measure)
+    == clusters.sum(cluster => unsorted(tree, cluster, measure))
 
-  if count > 0 {
-    each_cluster_is_sorted_once(prices, clusters, measure, count - 1)
-  }
+  sum_by_rows_or_columns(
+    positions,
+    clusters,
+    (grade, cluster) => amount(tree, cluster, Size.of(grade), measure),
+    grade => in_grade(tree, clusters, Size.of(grade), measure),
+    cluster => positions.sum(grade => amount(tree, cluster, Size.of(grade), measure)),
+  )
 }
