@@ -88,29 +88,39 @@ fn counts(name: Str, apples: Int, kept: Int) -> List<Text> {
   [name, "{apples}", "{kept}", "{apples - kept}"]
 }
 
-// Returns whether every limb is within its limit.
+// Returns whether every limb's heavy load is within its limit.
 fn check_sizes(described: Description, apples: [List<Int>], table: [List<Text>]) -> Bool {
   expect table.size == described.branches.size
 
-  var loads = List.filled(apples.size, 0), is_borne = true
+  var loads = List.filled(apples.size, 0), squares = List.filled(apples.size, 0), is_borne = true
   for at, own in apples {
     var next: Int? = at
     while next is some(limb) {
       loads[limb] += own.sum()
+      squares[limb] += own.sum(apple => apple * apple)
       next = model.parent(described, limb)
     }
   }
 
   for at, branch in described.branches {
     limit = branch.max_load_kg.units * 1_000
-    if loads[at] > limit { is_borne = false }
-    expect table[at] == [
+    spread = F64(described.growth.size_spread)
+    heavy = F64(loads[at]) + 2.0 * spread * F64(squares[at]).sqrt()
+    if heavy > F64(limit) { is_borne = false }
+
+    var expected: List<Text> = [
       branch.name,
       range(apples[at], apple => "{apple / 1_000}"),
       range(apples[at], apple => grade_of(described, apple)?.name else "undersized"),
       hundredths(loads[at], 1_000_000),
       hundredths(limit, 1_000_000),
     ]
+
+    if spread > 0.0 {
+      expected.insert(4, hundredths(heavy.floor().to_int() else panic("it's finite"), 1_000_000))
+    }
+
+    expect table[at] == expected
   }
 
   is_borne

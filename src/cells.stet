@@ -20,11 +20,19 @@ spec fn tells_work(row: [Text], branch: Branch, own: BranchCrop, has_side_fruit:
     }
 }
 
-spec fn tells_load(row: [Text], branch: Branch, load: Grams) -> Bool {
-  row is [name, _, _, load_kg, limit_kg]
-    and name == branch.name
-    and shows_ratio(load_kg, load.units, 1_000_000)
-    and shows_ratio(limit_kg, branch.max_load_kg.units, 1_000)
+// The heavy load has a cell just when there's a spread of sizes.
+spec fn tells_load(row: [Text], tree: Tree, chosen: Crop, at: Size) -> Bool {
+  has_spread = tree.growth.size_spread > 0
+  row.size == (if has_spread { 6 } else { 5 })
+    and tree.branches.get(at) is some(branch)
+    and chosen.loads.get(at) is some(load)
+    and row[0] == branch.name
+    and shows_ratio(row[3], load.units, 1_000_000)
+    and shows_ratio(row[row.size - 1], branch.max_load_kg.units, 1_000)
+    and (not has_spread or any milligrams: Int {
+      heavy.is_heavy_load(tree, chosen, at, milligrams)
+        and shows_ratio(row[4], milligrams, 1_000_000)
+    })
 }
 
 // `packed` is the milligrams that go into trays.

@@ -1,20 +1,31 @@
-// Keeps each limb within the weight that it can bear.
+// Keeps each limb's heavy load within the weight that it can bear.
 import ./crop { Crop, apple_count, is_crop_of }
 import ./grades { Grams }
+import ./heavy
 import ./tree { Tree }
 
 // Both weights have three decimal places, so a load's units are milligrams and a limit's are grams.
 pub spec fn is_borne(tree: Tree, crop: Crop) -> Bool {
   is_crop_of(tree, crop) and every limb, load in crop.loads {
-    load.units <= tree.branches[limb].max_load_kg.units * 1_000
+    heavy.is_within(
+      load.units,
+      heavy.squared_margin(tree, crop.branches, limb),
+      tree.branches[limb].max_load_kg.units * 1_000,
+    )
   }
 }
 
 // No limb breaks: all the apples on it and beyond it, weighed together, are within its limit.
+// They leave room for the margin, too.
 pub proof fn no_limb_breaks(tree: Tree, borne: Crop, limb: Size) {
   require is_borne(tree, borne), limb < tree.branches.size
   claim crop.fruit_on(tree.parents, borne.branches, limb)
     <= tree.branches[limb].max_load_kg.units * 1_000
+  claim heavy.is_within(
+    crop.fruit_on(tree.parents, borne.branches, limb),
+    heavy.squared_margin(tree, borne.branches, limb),
+    tree.branches[limb].max_load_kg.units * 1_000,
+  )
 
   crop.load_is_all_fruit(tree, borne.branches, borne.loads, limb)
 }
@@ -53,8 +64,16 @@ pub fn can_bear(tree: Tree, current: Crop) -> Bool {
 
 // Outer limbs go first, since lightening one also lightens those that carry it.
 fn outermost_overloaded(tree: Tree, current: Crop) -> Size? {
+  proved require is_crop_of(tree, current)
+
+  has_spread = tree.growth.size_spread > 0
+  squared_margins = if has_spread { heavy.squared_margins(tree, current.branches) } else { [] }
   for limb, load in reverse current.loads {
-    if load > Grams(tree.branches[limb].max_load_kg.units) { return limb }
+    room = Grams(tree.branches[limb].max_load_kg.units) - load
+    if room < 0 { return limb }
+
+    micrograms = i128(room.units * 1_000)
+    if has_spread and squared_margins[limb] > micrograms * micrograms { return limb }
   }
 
   none

@@ -1,8 +1,9 @@
-import ./orchard { DrawnTree, any_thinning, branch, describe, varied }
+import ./orchard { DrawnTree, any_thinning, branch, describe, varied, with_spread }
+import ./sizes { SizeSpread }
 import ./tree { Branch, Load }
 
-fn kept_once_lightened(branches: [Branch]) -> List<Int> {
-  tree = Tree(describe(branches))
+fn kept_once_lightened(branches: [Branch], spread: SizeSpread = 0) -> List<Int> {
+  tree = Tree(with_spread(describe(branches), spread))
   lighten(tree, Crop.fullest(tree)).branches.map(own => own.kept)
 }
 
@@ -11,6 +12,16 @@ test "a limb may carry exactly its limit, but not a gram more" {
   expect kept_once_lightened([branch("trunk", none, 0.0, [2, 2], 0.04)]) == [4]
   expect kept_once_lightened([branch("trunk", none, 0.0, [2, 2], 0.039)]) == [3]
   expect kept_once_lightened([branch("trunk", none, 0.0, [2, 2], 0)]) == [0]
+}
+
+test "a heavy load may equal the limit, but not pass it by any amount" {
+  // Four apples of 10 g have a margin of 4 g for each 0.1 of spread.
+  expect kept_once_lightened([branch("trunk", none, 0.0, [2, 2], 0.044)], 0.1) == [4]
+  expect kept_once_lightened([branch("trunk", none, 0.0, [2, 2], 0.044)], 0.101) == [3]
+
+  // 2,501 of them have one of 1.0002 g for a spread of 0.001, so they're 0.2 mg over.
+  clusters = List.filled(2_501, tree.ClusterSize(1))
+  expect kept_once_lightened([branch("trunk", none, 0.0, clusters, 25.011)], 0.001) == [2_500]
 }
 
 test "a limb with no fruit of its own is lightened through its side branches, and no others" {

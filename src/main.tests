@@ -3,7 +3,8 @@ import json
 import server/scenarios { CommandResult, run_command, start_command }
 import ./audit
 import ./grades { Grade }
-import ./orchard { branch }
+import ./orchard { branch, with_spread }
+import ./sizes { SizeSpread }
 import ./tree { Branch, Description }
 
 const example: Str = embed "../examples/young-tree.json"
@@ -27,6 +28,19 @@ test "the example's plan stands up to an audit" {
 test "a worker who follows any printed plan gets its harvest, and breaks no limb" (seed: u32)
     with scenarios {
   described = orchard.varied(seed)
+  with_tool(() => {
+    result = run_command("-", input: json.encode(described))
+    expect result.exit_code == 0 and result.stderr == ""
+    expect audit.check(described, result.stdout).is_borne
+  })
+}
+
+test "with a spread of sizes, any printed plan has room for its heavy loads" (
+  seed: u32,
+  spread: SizeSpread,
+  trees: tree.TreeCount?,
+) with scenarios {
+  described = Description { ..with_spread(orchard.varied(seed), spread), trees }
   with_tool(() => {
     result = run_command("-", input: json.encode(described))
     expect result.exit_code == 0 and result.stderr == ""
@@ -254,8 +268,12 @@ test "a block of no trees is refused" with scenarios {
   })
 }
 
-test "the number of trees never changes the plan" (seed: u32, trees: tree.TreeCount) {
-  one = orchard.varied(seed)
+test "the number of trees never changes the plan" (
+  seed: u32,
+  trees: tree.TreeCount,
+  spread: SizeSpread,
+) {
+  one = with_spread(orchard.varied(seed), spread)
   expect plan.choose(tree.Tree(Description { ..one, trees })) == plan.choose(tree.Tree(one))
 }
 

@@ -1,7 +1,8 @@
 import random
 import ./grades { Dollars, Grade, Grams }
 import ./model
-import ./orchard { DrawnTree, branch, describe }
+import ./orchard { DrawnTree, branch, describe, with_spread }
+import ./sizes { SizeSpread }
 import ./tree { Branch, Description }
 
 fn kept(branches: [Branch]) -> List<Int> {
@@ -91,11 +92,29 @@ test "any tree gets a plan, which is never above the best of all" (drawn: DrawnT
   expect choose(tree).worth <= best_of_all(tree, Crop.fullest(tree), 0)
 }
 
+test "with a spread, apples that all average undersized are thinned for the share that pays" {
+  var described = describe([branch("trunk", none, 0.3, List.filled(20, 4))])
+  described.growth.full_size_grams = 115
+  tree = Tree(with_spread(described, 0.2))
+  chosen = choose(tree)
+  expect chosen.worth > least_thinned(tree).worth
+  expect chosen.worth == best_of_all(tree, Crop.fullest(tree), 0)
+}
+
 // The search doesn't promise the very best plan, so this holds it to what it reaches today.
 test "on 100 small trees, the plans come close to the best of all" {
   set_time_limit(120s)
+  expect_close_to_best(100, 0)
+}
+
+test "on 30 small trees with a spread of sizes, they come as close" {
+  set_time_limit(120s)
+  expect_close_to_best(30, 0.15)
+}
+
+fn expect_close_to_best(count: Int, spread: SizeSpread) {
   var rng = random.new(1), total_shortfall = 0.0
-  for _ in 0..100 {
+  for _ in 0..count {
     var branches: List<Branch> = [branch("0", none, 0.0, [])]
     for at in 1..=4 {
       clusters = List.filled_by(rng.between(2, 5), _ => tree.ClusterSize(rng.between(1, 5)))
@@ -105,13 +124,13 @@ test "on 100 small trees, the plans come close to the best of all" {
       branches.push(Branch { ..made, diameter_mm: F64(rng.between(6, 20)) })
     }
 
-    sample = Tree(describe(branches))
+    sample = Tree(with_spread(describe(branches), spread))
     shortfall = 1.0 - F64(choose(sample).worth) / F64(best_of_all(sample, Crop.fullest(sample), 0))
     expect 0.0 <= shortfall < 0.03
     total_shortfall += shortfall
   }
 
-  expect total_shortfall / 100.0 < 0.003
+  expect total_shortfall / F64(count) < 0.003
 }
 
 // These trees are too large to search in full, so each is built around a plan that's known.
@@ -171,8 +190,10 @@ fn with_counts(tree: Tree, counts: [Int]) -> Crop {
 // Tries every count on every branch from `at` on.
 fn best_of_all(tree: Tree, given: Crop, at: Size) -> i128 {
   if at == tree.branches.size {
+    squares = squared_weights(tree, given)
     for limb, load in given.loads {
-      if load.units > tree.branches[limb].max_load_kg.units * 1_000 { return 0 }
+      margin = 2.0 * F64(tree.growth.size_spread) * F64(squares[limb]).sqrt()
+      if F64(load.units) + margin > F64(tree.branches[limb].max_load_kg.units * 1_000) { return 0 }
     }
 
     return given.worth
@@ -184,4 +205,19 @@ fn best_of_all(tree: Tree, given: Crop, at: Size) -> i128 {
   }
 
   best
+}
+
+fn squared_weights(tree: Tree, given: Crop) -> List<Int> {
+  var squares = List.filled(given.branches.size, 0)
+  for at, own in given.branches {
+    sum = own.clusters.sum(cluster => cluster.kept * cluster.apple.units * cluster.apple.units)
+    var limb = at
+    loop {
+      squares[limb] += sum
+      if limb == 0 { break }
+      limb = tree.parents[limb]
+    }
+  }
+
+  squares
 }

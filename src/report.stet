@@ -6,6 +6,7 @@ import unicode
 import ./block { Sale }
 import ./crop { BranchCrop, Crop, is_crop_of }
 import ./grades { Grams }
+import ./heavy
 import ./instruction
 import ./packing { Bin, Packout }
 import ./side_branches
@@ -23,7 +24,7 @@ pub fn write(tree: Tree, chosen: Crop, least: Crop) -> Text {
     "Thinning plan: {printf.replace_control_chars(tree.name)}\n",
     unicode.format_table(work_rows(tree, chosen), [:left, :right, :right, :right]),
     "Expected at harvest\n",
-    unicode.format_table(size_rows(tree, chosen), [:left, :right, :left, :right, :right]),
+    unicode.format_table(size_rows(tree, chosen), [:left, :right, :left, :right, :right, :right]),
     unicode.format_table(tray_rows(tree, packout), [:left, :right, :right, :right, :right]),
     verdict(tree, chosen, least),
   ]
@@ -82,16 +83,29 @@ fn work_row(branch: Branch, own: BranchCrop, has_side_fruit: Bool) -> Row {
 fn size_rows(tree: Tree, chosen: Crop) -> List<Row> {
   proved require is_crop_of(tree, chosen)
   claim result.size == tree.branches.size + 1
-  claim every at, branch in tree.branches { tells_load(result[at + 1], branch, chosen.loads[at]) }
+  claim every at in 0..tree.branches.size { tells_load(result[at + 1], tree, chosen, at) }
 
-  var rows: List<Row> = [["Branch", "Size (g)", "Grade", "Load (kg)", "Limit (kg)"]]
-  for at, branch in tree.branches {
-    (sizes, grade_names) = size_range(tree, chosen.branches[at])
-    limit = Grams(branch.max_load_kg.units)
-    rows.push([branch.name, sizes, grade_names, kilograms(chosen.loads[at]), kilograms(limit)])
-  }
+  has_spread = tree.growth.size_spread > 0
+  var heading: Row = ["Branch", "Size (g)", "Grade", "Load (kg)"]
+  if has_spread { heading.push("Heavy (kg)") }
+  heading.push("Limit (kg)")
 
+  heavy_loads = heavy.loads(tree, chosen)
+  var rows: List<Row> = [heading]
+  for at in 0..tree.branches.size { rows.push(size_row(tree, chosen, at, heavy_loads[at])) }
   rows
+}
+
+fn size_row(tree: Tree, chosen: Crop, at: Size, heavy_load: Grams) -> Row {
+  proved require heavy.is_heavy_load(tree, chosen, at, heavy_load.units)
+  claim tells_load(result, tree, chosen, at)
+
+  branch = tree.branches[at]
+  (sizes, grade_names) = size_range(tree, chosen.branches[at])
+  var row: Row = [branch.name, sizes, grade_names, kilograms(chosen.loads[at])]
+  if tree.growth.size_spread > 0 { row.push(kilograms(heavy_load)) }
+  row.push(kilograms(Grams(branch.max_load_kg.units)))
+  row
 }
 
 // Returns the range of a branch's apples, in grams and in grades. Grams are rounded down, so that
