@@ -238,11 +238,35 @@ pub fn BranchCrop.smallest_apple(self) -> Grams? {
   if fullest.kept == 0 { none } else { fullest.apple }
 }
 
+const remembered_counts = 8
+
+data Valued { apple: AppleWeight = 0, worth: Worth = 0 }
+
 fn BranchCrop.worth(self, tree: Tree) -> Worth {
   claim result == exact_worth(tree, self)
 
   spread = tree.growth.size_spread
-  @clusters.sum(cluster => cluster.kept * tree.grades.average_worth(cluster.apple, spread))
+  if spread == 0 {
+    return @clusters.sum(cluster => cluster.kept * tree.grades.average_worth(cluster.apple, 0))
+  }
+
+  // Sharing an apple among the grades is slow, and clusters that keep as many weigh the same. So
+  // this remembers the last apple that it valued for each count.
+  var valued = [Valued {}; remembered_counts], worth = i128(0)
+  for cluster in @clusters {
+    if cluster.kept == 0 { continue }
+    edit last = valued[cluster.kept % remembered_counts]
+    if last.apple != cluster.apple {
+      last = Valued {
+        apple: cluster.apple,
+        worth: tree.grades.average_worth(cluster.apple, spread),
+      }
+    }
+
+    worth += cluster.kept * last.worth
+  }
+
+  worth
 }
 
 fn limb_loads(tree: Tree, branches: [BranchCrop]) -> List<Grams> {

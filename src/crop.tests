@@ -1,5 +1,5 @@
 import ./model
-import ./orchard { DrawnTree, any_thinning, branch, describe, varied }
+import ./orchard { DrawnTree, any_thinning, branch, describe, varied, with_spread }
 import ./tree { Branch, Description }
 
 fn apples(crop: Crop, at: Size) -> List<Grams> {
@@ -113,6 +113,20 @@ test "the fruit holds no more new sugar than the leaves could make" (drawn: Draw
   gained_grams = F64(crop.loads[0]) - 10.0 * F64(kept)
   rounding = 0.0005 * F64(kept)
   expect (gained_grams - rounding) * 0.15 <= tree.branches.sum(own => own.leaf_m2) * 6.0 * 100.0
+}
+
+test "a branch is worth the sum of its apples, however many different counts its clusters keep" {
+  clusters = List.filled_by(60, at => ClusterSize(at * 7 % 20 + 1))
+  described = Description {
+    ..describe([branch("trunk", none, 50.0, clusters)]),
+    max_per_cluster: 20,
+  }
+
+  tree = Tree(with_spread(described, 0.3))
+  crop = Crop.fullest(tree)
+  expect crop.worth == crop.branches[0].clusters.sum(cluster => {
+    cluster.kept * tree.grades.average_worth(cluster.apple, 0.3)
+  })
 }
 
 // Weights are rounded to milligrams, so the grams of sugar in the fruit are only known to a range.
