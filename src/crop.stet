@@ -15,7 +15,6 @@ pub data BranchCrop { kept: Int, pulled: Int, clusters: List<Cluster> }
 pub type Crop {
   pub readonly branches: List<BranchCrop>,
   pub readonly loads: List<Grams>,  // the fruit on each branch and on all that grows from it
-  pub readonly worth: Worth,
 }
 
 // Everything that's proved of a predicted crop.
@@ -26,7 +25,6 @@ pub spec fn is_crop_of(tree: Tree, crop: Crop) -> Bool {
     })
     and are_weights_of(tree, crop.branches)
     and are_loads_of(tree, crop.branches, crop.loads)
-    and crop.worth == crop.branches.sum(branch => exact_worth(tree, branch))
 }
 
 pub spec fn is_thinning_of(start: [ClusterSize], limit: Int, branch: BranchCrop) -> Bool {
@@ -100,6 +98,10 @@ pub spec fn apple_count(crop: Crop) -> Int { crop.branches.sum(branch => branch.
 
 pub spec fn milligrams(branch: BranchCrop) -> Int {
   branch.clusters.sum(cluster => cluster.kept * cluster.apple.units)
+}
+
+pub spec fn worth_of(tree: Tree, crop: Crop) -> Int {
+  crop.branches.sum(branch => exact_worth(tree, branch))
 }
 
 pub spec fn exact_worth(tree: Tree, branch: BranchCrop) -> Int {
@@ -177,8 +179,7 @@ fn ripen(tree: Tree, take branches: List<BranchCrop>) -> Crop {
   prove identical(pools_of(tree, branches), pools)
 
   loads = limb_loads(tree, branches)
-  worth = branches.sum(branch => branch.worth(tree))
-  Crop { branches, loads, worth }
+  Crop { branches, loads }
 }
 
 fn pool(tree: Tree, at: Size, clusters: [Cluster]) -> sugar.Pool {
@@ -236,6 +237,13 @@ pub fn BranchCrop.smallest_apple(self) -> Grams? {
 
   fullest = try @clusters.max_by(cluster => cluster.kept)
   if fullest.kept == 0 { none } else { fullest.apple }
+}
+
+// This isn't kept with the crop, since the search makes many crops that it never has to value.
+pub fn Crop.worth(self, tree: Tree) -> Worth {
+  claim result == worth_of(tree, self)
+
+  @branches.sum(branch => branch.worth(tree))
 }
 
 const remembered_counts = 8

@@ -12,7 +12,7 @@ test "a single's weight matches one worked out by hand" {
   tree = Tree(describe([branch("trunk", none, 0.6875 / 6.0, [1])]))
   crop = Crop.fullest(tree)
   expect apples(crop, 0) == [239.167]
-  expect crop.worth == 239_167 * 3_600
+  expect crop.worth(tree) == 239_167 * 3_600
 }
 
 test "an apple fed through wood matches one worked out by hand" {
@@ -68,8 +68,9 @@ test "every weight is the plain model's, to the nearest milligram" (seed: u32, t
 }
 
 test "with no leaves the apples don't grow, and are worth nothing" {
-  crop = Crop.fullest(Tree(describe([branch("trunk", none, 0.0, [1, 5])])))
-  expect apples(crop, 0) == [10, 10] and crop.loads == [30] and crop.worth == 0
+  tree = Tree(describe([branch("trunk", none, 0.0, [1, 5])]))
+  crop = Crop.fullest(tree)
+  expect apples(crop, 0) == [10, 10] and crop.loads == [30] and crop.worth(tree) == 0
   expect crop.branches[0].kept == 3 and crop.branches[0].pulled == 3
 }
 
@@ -124,7 +125,7 @@ test "a branch is worth the sum of its apples, however many different counts its
 
   tree = Tree(with_spread(described, 0.3))
   crop = Crop.fullest(tree)
-  expect crop.worth == crop.branches[0].clusters.sum(cluster => {
+  expect crop.worth(tree) == crop.branches[0].clusters.sum(cluster => {
     cluster.kept * tree.grades.average_worth(cluster.apple, 0.3)
   })
 }

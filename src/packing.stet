@@ -20,7 +20,7 @@ pub spec fn is_packout_of(tree: Tree, picked: Crop, packout: Packout) -> Bool {
     and is_bin_of(tree, picked.branches, none, undersized)
     and whole.apples.units == 1_000_000 * picked.branches.sum(own => own.kept)
     and whole.weight.units == picked.branches.sum(own => crop.milligrams(own))
-    and whole.worth == picked.worth
+    and whole.worth == crop.worth_of(tree, picked)
 }
 
 // Nothing is lost or counted twice.
@@ -84,7 +84,7 @@ pub fn pack(tree: Tree, picked: Crop) -> Packout {
     whole: Bin {
       apples: Apples(branches.sum(own => own.kept)),
       weight: picked.loads[0],
-      worth: picked.worth,
+      worth: picked.worth(tree),
     },
   }
 }

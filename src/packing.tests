@@ -36,7 +36,7 @@ test "the bins add up to the whole crop" (drawn: DrawnTree) {
   bins = choices.map(grade => collect(tree, full.branches, grade))
   expect bins.sum(bin => bin.apples) == Apples(full.branches.sum(own => own.kept))
   expect bins.sum(bin => bin.weight) == full.loads[0]
-  expect bins.sum(bin => bin.worth) == full.worth
+  expect bins.sum(bin => bin.worth) == full.worth(tree)
 }
 
 test "with a spread the bins add up exactly too, and none is negative" (
@@ -49,7 +49,7 @@ test "with a spread the bins add up exactly too, and none is negative" (
   bins = packout.graded + [packout.undersized]
   expect bins.sum(bin => bin.apples) == Apples(picked.branches.sum(own => own.kept))
   expect bins.sum(bin => bin.weight) == picked.loads[0]
-  expect bins.sum(bin => bin.worth) == picked.worth
+  expect bins.sum(bin => bin.worth) == picked.worth(tree)
   expect bins.all(bin => bin.apples >= 0 and bin.weight >= 0) and packout.undersized.worth == 0
 }
 

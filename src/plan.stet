@@ -1,6 +1,6 @@
 // Chooses which apples to remove.
 import random
-import ./crop { Crop, is_crop_of }
+import ./crop { Crop, is_crop_of, worth_of }
 import ./limbs { Order, is_borne }
 import ./tree { Tree }
 
@@ -66,33 +66,34 @@ fn put_one_back(tree: Tree, current: Crop, at: Size) -> Crop? {
 pub fn choose(tree: Tree) -> Crop {
   claim terminates
   claim is_borne(tree, result)
-  claim result.worth >= least_thinned(tree).worth
+  claim worth_of(tree, result) >= worth_of(tree, least_thinned(tree))
 
   // No apple is pulled beyond what the limits demand, unless the crop is then worth more.
-  claim result.worth > least_thinned(tree).worth or result == least_thinned(tree)
+  claim worth_of(tree, result) > worth_of(tree, least_thinned(tree))
+    or result == least_thinned(tree)
 
   // No other count on any one branch would be worth more, if the tree could bear it.
   claim every at in 0..tree.branches.size {
     every keep in 0..=crop.capacity(tree, at) {
       if is_borne(tree, result.keeping(tree, at, keep)) {
-        result.keeping(tree, at, keep).worth <= result.worth
+        worth_of(tree, result.keeping(tree, at, keep)) <= worth_of(tree, result)
       }
     }
   }
 
   var best = best_of_all_starts(tree)
   loop {
-    decreases i128.max_value() - best.worth
+    decreases i128.max_value() - worth_of(tree, best)
 
-    before = best.worth
+    before = best.worth(tree)
     spec start = best
     for at in 0..tree.branches.size {
-      invariant is_borne(tree, best) and (best.worth > before or best == start)
-      invariant if best.worth == before {
+      invariant is_borne(tree, best) and (worth_of(tree, best) > before or best == start)
+      invariant if worth_of(tree, best) == before {
         every done in 0..at {
           every keep in 0..=crop.capacity(tree, done) {
             if is_borne(tree, start.keeping(tree, done, keep)) {
-              start.keeping(tree, done, keep).worth <= before
+              worth_of(tree, start.keeping(tree, done, keep)) <= before
             }
           }
         }
@@ -101,7 +102,7 @@ pub fn choose(tree: Tree) -> Crop {
       best = best_for_branch(tree, best, at)
     }
 
-    if best.worth == before { return best }
+    if best.worth(tree) == before { return best }
   }
 }
 
@@ -110,7 +111,8 @@ pub fn choose(tree: Tree) -> Crop {
 // crowded crops, with more and more of the branches bare.
 fn best_of_all_starts(tree: Tree) -> Crop {
   claim is_borne(tree, result)
-  claim result.worth > least_thinned(tree).worth or result == least_thinned(tree)
+  claim worth_of(tree, result) > worth_of(tree, least_thinned(tree))
+    or result == least_thinned(tree)
 
   full = Crop.fullest(tree)
   trials = min(trials_per_apple * full.branches.sum(branch => branch.kept), max_trials)
@@ -124,7 +126,7 @@ fn best_of_all_starts(tree: Tree) -> Crop {
 
     start = limbs.lighten(tree, start, :largest_first)
     candidate = rearrange(tree, start, :largest_first, trials / crowded_share, edit rng)
-    if candidate.worth > best.worth { best = candidate }
+    if candidate.worth(tree) > best.worth(tree) { best = candidate }
   }
 
   best
@@ -134,14 +136,20 @@ fn best_of_all_starts(tree: Tree) -> Crop {
 // So this pulls the smallest apple until the tree is bare, and returns the best crop on the way.
 fn best_on_the_way_down(tree: Tree) -> Crop {
   claim is_borne(tree, result)
-  claim result.worth > least_thinned(tree).worth or result == least_thinned(tree)
+  claim worth_of(tree, result) > worth_of(tree, least_thinned(tree))
+    or result == least_thinned(tree)
 
-  var current = least_thinned(tree), best = current
+  var current = least_thinned(tree), best = current, best_worth = current.worth(tree)
   while limbs.pull_one(tree, current, 0, :smallest_first) is some(next) {
     decreases crop.apple_count(current)
+    invariant best_worth == worth_of(tree, best)
 
     current = limbs.lighten(tree, next)
-    if current.worth > best.worth { best = current }
+    worth = current.worth(tree)
+    if worth > best_worth {
+      best = current
+      best_worth = worth
+    }
   }
 
   best
@@ -153,7 +161,7 @@ fn best_on_the_way_down(tree: Tree) -> Crop {
 fn rearrange(tree: Tree, start: Crop, order: Order, trials: Int, edit rng: random.Rng) -> Crop {
   proved require is_borne(tree, start)
   claim is_borne(tree, result)
-  claim result.worth > start.worth or result == start
+  claim worth_of(tree, result) > worth_of(tree, start) or result == start
 
   var fruiting = List<Size>()
   for at in 0..tree.branches.size {
@@ -162,9 +170,11 @@ fn rearrange(tree: Tree, start: Crop, order: Order, trials: Int, edit rng: rando
 
   if fruiting.size < 2 { return start }
 
-  apple_worth = start.worth / max(start.branches.sum(branch => branch.kept), 1)
-  var current = copy start, best = copy start
+  var current = copy start, best = copy start, best_worth = start.worth(tree)
+  apple_worth = best_worth / max(start.branches.sum(branch => branch.kept), 1)
   for left in reverse 0..trials {
+    invariant best_worth == worth_of(tree, best)
+
     var candidate = copy current
     for _ in 0..rng.between(1, 3) {
       at = fruiting[rng.below(fruiting.size)]
@@ -178,8 +188,13 @@ fn rearrange(tree: Tree, start: Crop, order: Order, trials: Int, edit rng: rando
     }
 
     candidate = limbs.lighten(tree, candidate, order)
-    if candidate.worth > best.worth { best = candidate }
-    if candidate.worth >= best.worth - apple_worth * left / trials { current = candidate }
+    worth = candidate.worth(tree)
+    if worth > best_worth {
+      best = candidate
+      best_worth = worth
+    }
+
+    if worth >= best_worth - apple_worth * left / trials { current = candidate }
   }
 
   best
@@ -190,22 +205,28 @@ fn rearrange(tree: Tree, start: Crop, order: Order, trials: Int, edit rng: rando
 fn best_for_branch(tree: Tree, start: Crop, at: Size) -> Crop {
   proved require is_borne(tree, start) and at < tree.branches.size
   claim is_borne(tree, result)
-  claim result.worth > start.worth or result == start
+  claim worth_of(tree, result) > worth_of(tree, start) or result == start
   claim every keep in 0..=crop.capacity(tree, at) {
     if is_borne(tree, start.keeping(tree, at, keep)) {
-      start.keeping(tree, at, keep).worth <= result.worth
+      worth_of(tree, start.keeping(tree, at, keep)) <= worth_of(tree, result)
     }
   }
 
-  var best = copy start
+  var best = copy start, best_worth = start.worth(tree)
   for keep in reverse 0..crop.capacity(tree, at) + 1 {
+    invariant best_worth == worth_of(tree, best)
+
     changed = start.keeping(tree, at, keep)
 
     // Putting apples back only to pull them again would take time in the square of their number.
     if keep > start.branches[at].kept and not limbs.can_bear(tree, changed) { continue }
 
     candidate = limbs.lighten(tree, changed)
-    if candidate.worth > best.worth { best = candidate }
+    worth = candidate.worth(tree)
+    if worth > best_worth {
+      best = candidate
+      best_worth = worth
+    }
   }
 
   best

@@ -16,11 +16,13 @@ test "a light crop is only thinned to the grower's maximum" {
 test "a tree whose apples are all undersized is thinned until they pay" {
   tree = Tree(describe([branch("trunk", none, 0.3, List.filled(20, 4))]))
   full = Crop.fullest(tree)
-  expect full.worth == 0 and full.keeping(tree, 0, 39).worth == 0
+  expect full.worth(tree) == 0 and full.keeping(tree, 0, 39).worth(tree) == 0
 
   chosen = choose(tree)
-  expect chosen.worth > 0
-  for keep in 0..=40 { expect full.keeping(tree, 0, keep).worth <= chosen.worth }
+  expect chosen.worth(tree) > 0
+  for keep in 0..=40 {
+    expect full.keeping(tree, 0, keep).worth(tree) <= chosen.worth(tree)
+  }
 }
 
 test "no work is asked for if no thinning would pay" {
@@ -43,8 +45,8 @@ test "a branch that's cut off from the rest settles for the grade that it can re
   // The way down strips the starved branch while it's still thinning the trunk for larger apples.
   starved = Branch { ..branch("starved", "trunk", 0.085, [2, 2, 2]), diameter_mm: 0.001 }
   tree = Tree(describe([branch("trunk", none, 1.2, List.filled(20, 3)), starved]))
-  expect choose(tree).worth > best_on_the_way_down(tree).worth
-  expect choose(tree).worth == best_of_all(tree, Crop.fullest(tree), 0)
+  expect choose(tree).worth(tree) > best_on_the_way_down(tree).worth(tree)
+  expect choose(tree).worth(tree) == best_of_all(tree, Crop.fullest(tree), 0)
 }
 
 test "a weak tree's crop is crowded onto one branch, if that saves it from being oversized" {
@@ -59,7 +61,7 @@ test "a weak tree's crop is crowded onto one branch, if that saves it from being
 
   crowded = Crop.fullest(tree).keeping(tree, 1, 0).keeping(tree, 2, 0)
   expect limbs.can_bear(tree, crowded)
-  expect choose(tree).worth >= crowded.worth
+  expect choose(tree).worth(tree) >= crowded.worth(tree)
 }
 
 // On trees this small, the earlier stages leave nothing for the last one to find.
@@ -67,7 +69,7 @@ test "the last stage finds a branch's best count, from too many apples or too fe
   tree = Tree(describe([branch("trunk", none, 0.3, List.filled(20, 4))]))
   full = Crop.fullest(tree)
   start = full.keeping(tree, 0, each(0, 40))
-  expect best_for_branch(tree, start, 0).worth == best_of_all(tree, full, 0)
+  expect best_for_branch(tree, start, 0).worth(tree) == best_of_all(tree, full, 0)
 }
 
 // The owner wants the even spread, even where it costs money (NOTES.md).
@@ -79,17 +81,18 @@ test "the spread stays even, on a tree where pulling a single from beside double
   tree = Tree(described)
   chosen = choose(tree)
   expect chosen.branches[1].clusters.map(cluster => Int(cluster.kept)) == [2, 2, 1]
-  expect chosen.branches[0].kept == 6 and chosen.worth == best_of_all(tree, Crop.fullest(tree), 0)
+  expect chosen.branches[0].kept == 6
+    and chosen.worth(tree) == best_of_all(tree, Crop.fullest(tree), 0)
 
   grams = model.apple_grams(described, [[1, 1, 1, 1, 1, 1], [2, 2, 0]])
   worth =
     grams.map(own => tree.grades.worth(Grams.from_float(own[0], :half_up) else panic("finite")))
-  expect 6 * worth[0] + 4 * worth[1] > chosen.worth
+  expect 6 * worth[0] + 4 * worth[1] > chosen.worth(tree)
 }
 
 test "any tree gets a plan, which is never above the best of all" (drawn: DrawnTree) {
   tree = DrawnTree { ..drawn, others: [drawn.others[0], drawn.others[1], none, none, none] }.tree()
-  expect choose(tree).worth <= best_of_all(tree, Crop.fullest(tree), 0)
+  expect choose(tree).worth(tree) <= best_of_all(tree, Crop.fullest(tree), 0)
 }
 
 test "with a spread, apples that all average undersized are thinned for the share that pays" {
@@ -97,8 +100,8 @@ test "with a spread, apples that all average undersized are thinned for the shar
   described.growth.full_size_grams = 115
   tree = Tree(with_spread(described, 0.2))
   chosen = choose(tree)
-  expect chosen.worth > least_thinned(tree).worth
-  expect chosen.worth == best_of_all(tree, Crop.fullest(tree), 0)
+  expect chosen.worth(tree) > least_thinned(tree).worth(tree)
+  expect chosen.worth(tree) == best_of_all(tree, Crop.fullest(tree), 0)
 }
 
 // The search doesn't promise the very best plan, so this holds it to what it reaches today.
@@ -125,7 +128,8 @@ fn expect_close_to_best(count: Int, spread: SizeSpread) {
     }
 
     sample = Tree(with_spread(describe(branches), spread))
-    shortfall = 1.0 - F64(choose(sample).worth) / F64(best_of_all(sample, Crop.fullest(sample), 0))
+    shortfall =
+      1.0 - F64(choose(sample).worth(sample)) / F64(best_of_all(sample, Crop.fullest(sample), 0))
     expect 0.0 <= shortfall < 0.03
     total_shortfall += shortfall
   }
@@ -139,7 +143,7 @@ test "on 40 trees whose prices rise and fall, no plan is far behind a known one"
   seed = each(0..40)
   (sample, known) = tree_with_known_plan(seed)
   expect limbs.can_bear(sample, known)
-  expect choose(sample).worth * 100 >= known.worth * 97
+  expect choose(sample).worth(sample) * 100 >= known.worth(sample) * 97
 }
 
 // Draws a thinning, and then limits that it meets and a markdown that it just escapes.
@@ -196,7 +200,7 @@ fn best_of_all(tree: Tree, given: Crop, at: Size) -> i128 {
       if F64(load.units) + margin > F64(tree.branches[limb].max_load_kg.units * 1_000) { return 0 }
     }
 
-    return given.worth
+    return given.worth(tree)
   }
 
   var best = i128(0)

@@ -171,11 +171,11 @@ fn tray_row(tree: Tree, name: Str, bin: Bin, packed: Grams) -> Row {
 }
 
 fn verdict(tree: Tree, chosen: Crop, least: Crop) -> Text {
-  if chosen.worth == 0 {
+  if chosen.worth(tree) == 0 {
     return "No thinning was found that makes this crop worth anything.\n"
   }
 
-  value = packing.dollars(tree, least.worth)
+  value = packing.dollars(tree, least.worth(tree))
   "Thinned only to the cluster maximum and the limbs' limits, it would be worth ${value}.\n"
 }
 

@@ -58,7 +58,7 @@ test "every cell follows from the description and the printed words" (
   // The last line has the value that the other crop's own report would.
   other = audit.check(varied(seed), write(tree, full, full))
   expect text.ends_with(
-    if thinned.worth == 0 { "worth anything.\n" } else { "would be worth {other.value}.\n" }
+    if thinned.worth(tree) == 0 { "worth anything.\n" } else { "would be worth {other.value}.\n" }
   )
 }
 
@@ -87,7 +87,7 @@ test "every cell follows with a spread of sizes too" (
 
   other = audit.check(described, write(sample, full, full))
   expect text.contains(
-    if thinned.worth == 0 { "worth anything.\n" } else { "would be worth {other.value}.\n" }
+    if thinned.worth(sample) == 0 { "worth anything.\n" } else { "would be worth {other.value}.\n" }
   )
 }
 
