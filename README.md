@@ -8,12 +8,13 @@ gives the most valuable crop.
     tmp/thin examples/young-tree.json
 
 It prints the work for each branch, the expected sizes and limb loads, and the trays and value in
-each grade. [examples/young-tree.txt](examples/young-tree.txt) is the whole of this plan:
+each grade, for the one tree and for a block of them.
+[examples/young-tree.txt](examples/young-tree.txt) is the whole of this plan:
 
     Branch      Apples  Keep  Pull  What to do
     trunk            0     0     0  No fruit.
-    north           56    23    33  Leave 2 on each of 9 clusters. Thin the rest to 1. This does not cover its side branches.
-    north tip       25     4    21  Leave 1 on each of 4 clusters. Strip the rest.
+    north           56    19    37  Leave 2 on each of 5 clusters. Thin the rest to 1. This does not cover its side branches.
+    north tip       25     3    22  Leave 1 on each of 3 clusters. Strip the rest.
 
 An instruction is for the branch's own clusters. If the branch has apples, and so does any that
 grows from it, directly or through others, its row says that it doesn't cover them. That goes by the
@@ -25,12 +26,14 @@ for a wrong command line or a file that can't be read, and 3 if the plan couldn'
 ## Describing a tree
 Start from a copy of [examples/young-tree.json](examples/young-tree.json). Its figures, and the
 defaults below, are only plausible, so use your own. A field with no default is required.
+[examples/plain-tree.json](examples/plain-tree.json) is the same tree with no spread and no block.
 
 | Field | Meaning | Default |
 |-|-|-|
 | `name` | the plan's title | |
 | `max_per_cluster` | the most apples that a cluster may keep | |
 | `tray_kg` | the fruit in one tray | 18 |
+| `trees` | the trees in the block, from 1 to 1,000,000. It never changes the plan | no block |
 | **`growth`** | | |
 | `days_to_harvest` | days from thinning to picking | |
 | `fruitlet_grams` | an apple's weight today | |
@@ -40,6 +43,7 @@ defaults below, are only plausible, so use your own. A field with no default is 
 | `half_saturation` | the sap's sugar level, from 0 to 1, at which fruit grow at about half speed | 0.1 |
 | `cluster_crowding` | each of n apples in a cluster grows 1 / (1 + this × (n − 1)) as much as a single | 0.08 |
 | `wood_conductance` | grams a day through 1 m of wood that's 1 cm² across, from saturated sap to empty | 10 |
+| `size_spread` | the standard deviation of an apple's weight over its average, from 0 to 0.3 | 0 |
 | each of **`grades`** | in any order | |
 | `name` | one of its own, which isn't blank or "undersized" | |
 | `from_grams` | the grade takes apples from this weight up to the next grade's | |
@@ -52,6 +56,21 @@ defaults below, are only plausible, so use your own. A field with no default is 
 | `sunlight` | its share of full sun, from 0 to 1 | 1 |
 | `max_load_kg` | the fruit that it can bear at harvest, **with** that of its side branches | |
 | `clusters` | the number of apples in each of its own clusters | `[]` |
+
+## Sizes, heavy loads and the block
+An apple's predicted weight is an average. With a `size_spread`, its real weight follows a normal
+curve that's cut off three standard deviations each side, and may pass `full_size_grams`. Each grade
+gets the share of the apple that's in its range, and pays for that share's own weight. So the
+grades' table has parts of apples, and a branch that averages undersized can still earn. The
+branches' Size, Grade and Load show the averages.
+
+It's then a limb's **heavy load** that's kept within its limit. That's its load, plus 2 ×
+`size_spread` × the square root of the sum of the squared average weights of every apple on it or
+beyond it. The heavy load allows for chance among apples, and not for a better season, which would
+make them all heavier together. To allow for that, lower `max_load_kg`.
+
+With `trees`, the report ends with the block's full trays in each grade, and their value. They're
+the one tree's unrounded trays times `trees`, rounded down.
 
 ## How it decides
 Each branch is a pool of sap. Leaves fill it, fruit drain it, and sugar flows through the wood from

@@ -2,11 +2,13 @@
   "name": "Young Royal Gala",
   "max_per_cluster": 2,
   "tray_kg": 18,
+  "trees": 2000,
   "growth": {
     "days_to_harvest": 100,
     "fruitlet_grams": 12,
     "full_size_grams": 260,
-    "leaf_sugar_grams_per_m2_day": 6.5
+    "leaf_sugar_grams_per_m2_day": 6.5,
+    "size_spread": 0.15
   },
   "grades": [
     {"name": "150s", "from_grams": 110, "price_per_tray": 14.00},

@@ -10,6 +10,10 @@ import ./tree { Branch, Description }
 const example: Str = embed "../examples/young-tree.json"
 const example_plan: Str = embed "../examples/young-tree.txt"
 
+// The same tree, with no spread of sizes and no block.
+const plain: Str = embed "../examples/plain-tree.json"
+const plain_plan: Str = embed "../examples/plain-tree.txt"
+
 fn with_tool(scene: fn()) {
   scenarios.run(main, autostart: false, files: [("tree.json", example)], scene)
 }
@@ -21,7 +25,14 @@ test "the example's plan is printed, from a file or standard input" with scenari
   })
 }
 
-test "the example's plan stands up to an audit" {
+test "the plain example's plan is printed" with scenarios {
+  with_tool(() => {
+    expect run_command("-", input: plain) == CommandResult { stdout: plain_plan }
+  })
+}
+
+test "the examples' plans stand up to an audit" {
+  expect audit.check(json.decode<tree.Description>(plain), plain_plan).is_borne
   expect audit.check(json.decode<tree.Description>(example), example_plan).is_borne
 }
 
@@ -48,9 +59,9 @@ test "with a spread of sizes, any printed plan has room for its heavy loads" (
   })
 }
 
-// A tree with the example's growth figures, and two of its grades.
+// A tree with the plain example's growth figures, and two of its grades.
 fn sample_tree(name: Str, max_per_cluster: tree.MaxPerCluster, branches: [Branch]) -> Description {
-  usual = json.decode<Description>(example)
+  usual = json.decode<Description>(plain)
   Description { ..usual, name, max_per_cluster, grades: usual.grades[1..3], branches }
 }
 
@@ -206,11 +217,11 @@ test "each limb with apples beyond it says where its instruction stops" with sce
     """)
 }
 
-// A tree with the example's growth figures and all of its grades, and a bare trunk.
+// A tree with the plain example's growth figures and all of its grades, and a bare trunk.
 fn packout_tree(name: Str, max_per_cluster: tree.MaxPerCluster, limbs: [Branch]) -> Description {
   trunk = Branch { ..branch("trunk", none, 0.0, [], 20), diameter_mm: 50.0 }
   Description {
-    ..json.decode<Description>(example),
+    ..json.decode<Description>(plain),
     name,
     max_per_cluster,
     branches: [trunk] + limbs,

@@ -7,7 +7,7 @@ import re
 import subprocess
 from pathlib import Path
 
-EXAMPLE = Path(__file__).parent.parent / "examples" / "young-tree.json"
+EXAMPLES = Path(__file__).parent.parent / "examples"
 SUGAR_FRACTION = 0.15  # the default
 rng = random.Random(1)
 
@@ -24,11 +24,12 @@ def branch(at, parent, cluster_count, max_load_kg):
     }
 
 
-def check(branches):
-    tree = {**json.loads(EXAMPLE.read_text()), "branches": branches}
+def check(example, branches, **changes):
+    tree = {**json.loads((EXAMPLES / example).read_text()), "branches": branches, **changes}
+    has_spread = "size_spread" in tree["growth"]
     command = [os.environ["PROGRAM"], "-"]
     output = subprocess.run(command, input=json.dumps(tree), text=True, stdout=subprocess.PIPE, check=True)
-    _, work, _, sizes, grades, _ = [
+    _, work, _, sizes, grades, _, *block = [
         [re.split(r"  +", line) for line in part.splitlines()[1:]]
         for part in output.stdout.split("\n\n")
     ]
@@ -38,7 +39,8 @@ def check(branches):
         start, keep, pull = map(int, work_row[1:4])
         assert keep + pull == start == sum(given["clusters"]), work_row
         assert keep <= sum(min(size, tree["max_per_cluster"]) for size in given["clusters"]), work_row
-        assert float(size_row[3]) <= given["max_load_kg"], size_row
+        assert len(size_row) == 5 + has_spread, size_row
+        assert float(size_row[3]) <= float(size_row[-2]) <= given["max_load_kg"], size_row
 
     # Every branch here has apples, so any that another grows from has to say where it stops.
     limbs = {given["grows_from"] for given in branches}
@@ -46,14 +48,23 @@ def check(branches):
         assert row[4].endswith(". This does not cover its side branches.") == (row[0] in limbs), row
 
     kept = sum(int(row[2]) for row in work[:-1])
-    assert kept == int(work[-1][2]) == sum(int(row[1]) for row in grades[:-1]) > 0
+    assert kept == int(work[-1][2]) == float(grades[-1][1]) > 0
+    assert has_spread or kept == sum(int(row[1]) for row in grades[:-1])
     assert grades[-2][0] == "undersized" and grades[-2][3:] == ["0.00", "$0.00"]
 
     # Each printed figure may be half a hundredth out.
-    for column in (2, 3, 4):
+    for column in (1, 2, 3, 4):
         *rows, total = [float(row[column].lstrip("$")) for row in grades]
         assert abs(sum(rows) - total) <= 0.005 * len(grades), grades
     assert grades[-1][2] == sizes[0][3]
+
+    assert len(block) == (2 if "trees" in tree else 0)
+    if block:
+        *sales, whole = block[1]
+        assert len(sales) == len(tree["grades"]) and int(whole[1]) == sum(int(row[1]) for row in sales)
+        for sale, row in zip(sales, grades):
+            low, high = ((float(row[2]) + slack) * tree["trees"] / tree["tray_kg"] for slack in (-0.005, 0.005))
+            assert sale[0] == row[0] and low - 1 < int(sale[1]) <= high, sale
 
     growth = tree["growth"]
     gained_grams = (float(grades[-1][2]) - 0.005) * 1000 - kept * growth["fruitlet_grams"]
@@ -62,6 +73,14 @@ def check(branches):
 
 
 # A bush of 300 branches, a chain of 200, and a whole tree that's described as one weak branch.
-check([branch(at, rng.randrange(at // 3 + 1), 8, 2 if at > 100 else 900 // (at + 1)) for at in range(300)])
-check([branch(at, at - 1, 5, (200 - at) / 2) for at in range(200)])
-check([branch(0, None, 3000, 30)])
+check("plain-tree.json", [branch(at, rng.randrange(at // 3 + 1), 8, 2 if at > 100 else 900 // (at + 1)) for at in range(300)])
+check("plain-tree.json", [branch(at, at - 1, 5, (200 - at) / 2) for at in range(200)])
+check("plain-tree.json", [branch(0, None, 3000, 30)])
+
+# A bush of 100 branches with a spread of sizes, a packhouse's dozen grades, and the largest block.
+check(
+    "young-tree.json",
+    [branch(at, rng.randrange(at // 3 + 1), 8, 1.5 if at > 33 else 130 // (at + 1)) for at in range(100)],
+    grades=[{"name": f"g{at}", "from_grams": 85 + 15 * at, "price_per_tray": 10 + 2 * at} for at in range(12)],
+    trees=1_000_000,
+)

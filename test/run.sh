@@ -19,9 +19,11 @@ expect_text() {
 }
 
 examples=$(dirname "$0")/../examples
-cp "$examples/young-tree.json" tree.json
-expect_exit 0 "$PROGRAM" tree.json
-diff "$examples/young-tree.txt" out
+for name in plain-tree young-tree; do
+  cp "$examples/$name.json" tree.json
+  expect_exit 0 "$PROGRAM" tree.json
+  diff "$examples/$name.txt" out
+done
 
 echo '{}' > empty.json
 expect_exit 1 "$PROGRAM" empty.json
