@@ -101,11 +101,11 @@ pub spec fn milligrams(branch: BranchCrop) -> Int {
 }
 
 pub spec fn worth_of(tree: Tree, crop: Crop) -> Int {
-  crop.branches.sum(branch => exact_worth(tree, branch))
+  crop.branches.sum(branch => exact_worth(tree, branch.clusters))
 }
 
-pub spec fn exact_worth(tree: Tree, branch: BranchCrop) -> Int {
-  branch.clusters.sum(cluster => {
+pub spec fn exact_worth(tree: Tree, clusters: [Cluster]) -> Int {
+  clusters.sum(cluster => {
     cluster.kept * grades.earned_by_shares(tree.grades, cluster.apple, tree.growth.size_spread)
   })
 }
@@ -251,7 +251,7 @@ const remembered_counts = 8
 data Valued { apple: AppleWeight = 0, worth: Worth = 0 }
 
 fn BranchCrop.worth(self, tree: Tree) -> Worth {
-  claim result == exact_worth(tree, self)
+  claim result == exact_worth(tree, @clusters)
 
   spread = tree.growth.size_spread
   if spread == 0 {
@@ -261,7 +261,12 @@ fn BranchCrop.worth(self, tree: Tree) -> Worth {
   // Sharing an apple among the grades is slow, and clusters that keep as many weigh the same. So
   // this remembers the last apple that it valued for each count.
   var valued = [Valued {}; remembered_counts], worth = i128(0)
-  for cluster in @clusters {
+  for done, cluster in @clusters {
+    invariant worth == exact_worth(tree, @clusters[..done])
+    invariant every known in valued {
+      known.worth == grades.earned_by_shares(tree.grades, known.apple, spread)
+    }
+
     if cluster.kept == 0 { continue }
     edit last = valued[cluster.kept % remembered_counts]
     if last.apple != cluster.apple {

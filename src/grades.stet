@@ -1,4 +1,6 @@
 // The packhouse's size grades, and what an apple is worth in them.
+part proofs/shares
+
 import json { Json }
 import unicode
 import ./sizes { Share, SizeSpread }
@@ -112,6 +114,7 @@ pub fn Grades.share(self, grade: Size?, average: AppleWeight, spread: SizeSpread
   }
 
   at = grade else return @below(0, average, spread)
+  proof edges_rise(self, at, average, spread)
   lower = @below(at, average, spread)
   upper = @below(at + 1, average, spread)
   Share { apples: upper.apples - lower.apples, weight: upper.weight - lower.weight }
@@ -155,6 +158,9 @@ pub fn Grades.average_worth(self, average: AppleWeight, spread: SizeSpread) -> W
 
   var worth = i128(0), lower = @below(0, average, spread).weight
   for at, grade in @ascending {
+    invariant worth == earned_below(self, at, average, spread)
+    invariant lower == @below(at, average, spread).weight
+
     upper = @below(at + 1, average, spread).weight
     worth += (upper - lower).units * grade.price_per_tray.units
     lower = upper

@@ -1,5 +1,7 @@
 // A limb's heavy load: its load, plus a margin of two standard deviations for the chance that its
 // apples turn out large. A margin is a square root, so it's kept squared, which needs no rounding.
+part proofs/margins
+
 import ./crop { BranchCrop, Crop, is_crop_of, is_on }
 import ./grades { Grams }
 import ./tree { Tree }
@@ -8,7 +10,11 @@ import ./tree { Tree }
 // on a limb or beyond it. The spread's units are thousandths, so the margin's are micrograms.
 pub spec fn squared_margin(tree: Tree, branches: [BranchCrop], limb: Int) -> Int {
   twice_spread = 2 * tree.growth.size_spread.units
-  twice_spread * twice_spread * range_list(0, branches.size).sum(at => {
+  twice_spread * twice_spread * squares_on(tree, branches, limb)
+}
+
+pub spec fn squares_on(tree: Tree, branches: [BranchCrop], limb: Int) -> Int {
+  range_list(0, branches.size).sum(at => {
     if is_on(tree.parents, at, limb) and branches.get(at) is some(own) { squares(own) } else { 0 }
   })
 }
@@ -43,7 +49,24 @@ pub fn squared_margins(tree: Tree, branches: [BranchCrop]) -> List<i128> {
       cluster => i128(cluster.kept * cluster.apple.units * cluster.apple.units)
     )
   )
-  for at in reverse 1..totals.size { totals[tree.parents[at]] += totals[at] }
+  spec start = totals
+  for at in reverse 1..totals.size {
+    invariant every limb in 0..totals.size {
+      gathered(tree.parents, totals, limb, at) == gathered(tree.parents, start, limb, start.size)
+    }
+
+    spec before = totals
+    totals[tree.parents[at]] += totals[at]
+    prove every limb in 0..totals.size {
+      gathered(tree.parents, totals, limb, at) == gathered(tree.parents, before, limb, at + 1)
+    } by {
+      move_inward(tree.parents, before, totals, limb, at)
+    }
+  }
+
+  prove every limb, total in totals { total == gathered(tree.parents, totals, limb, 1) }
+  prove every at, own in branches { start[at] == squares(own) }
+  prove every limb, total in totals { total == squares_on(tree, branches, limb) }
 
   twice_spread = 2 * tree.growth.size_spread.units
   totals.map(total => twice_spread * twice_spread * total)

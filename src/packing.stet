@@ -2,7 +2,7 @@
 part proofs/bins
 
 import ./crop { BranchCrop, Cluster, Crop, is_crop_of }
-import ./grades { Dollars, Grams, Worth }
+import ./grades { AppleWeight, Dollars, Grams, Worth }
 import ./sizes { Apples }
 import ./tree { Tree }
 
@@ -18,7 +18,11 @@ pub spec fn is_packout_of(tree: Tree, picked: Crop, packout: Packout) -> Bool {
   graded.size == tree.grades.ascending.size
     and (every grade, bin in graded { is_bin_of(tree, picked.branches, grade, bin) })
     and is_bin_of(tree, picked.branches, none, undersized)
-    and whole.apples.units == 1_000_000 * picked.branches.sum(own => own.kept)
+    and is_whole_of(tree, picked, whole)
+}
+
+pub spec fn is_whole_of(tree: Tree, picked: Crop, whole: Bin) -> Bool {
+  whole.apples.units == 1_000_000 * picked.branches.sum(own => own.kept)
     and whole.weight.units == picked.branches.sum(own => crop.milligrams(own))
     and whole.worth == crop.worth_of(tree, picked)
 }
@@ -56,8 +60,12 @@ pub spec fn in_grade(tree: Tree, clusters: [Cluster], grade: Size?, measure: Mea
 }
 
 pub spec fn amount(tree: Tree, cluster: Cluster, grade: Size?, measure: Measure) -> Int {
-  share = tree.grades.share(grade, cluster.apple, tree.growth.size_spread)
-  cluster.kept * match measure {
+  cluster.kept * amount_each(tree, cluster.apple, grade, measure)
+}
+
+pub spec fn amount_each(tree: Tree, apple: AppleWeight, grade: Size?, measure: Measure) -> Int {
+  share = tree.grades.share(grade, apple, tree.growth.size_spread)
+  match measure {
     :millionths => share.apples.units
     :milligrams => share.weight.units
     :worth => grades.earned(tree.grades, grade, share.weight.units)

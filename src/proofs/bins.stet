@@ -20,10 +20,14 @@ spec fn measured(bin: Bin, measure: Measure) -> Int {
 
 // A cluster's apples before they're sorted.
 spec fn unsorted(tree: Tree, cluster: Cluster, measure: Measure) -> Int {
-  cluster.kept * match measure {
+  cluster.kept * unsorted_each(tree, cluster.apple, measure)
+}
+
+spec fn unsorted_each(tree: Tree, apple: AppleWeight, measure: Measure) -> Int {
+  match measure {
     :millionths => 1_000_000
-    :milligrams => cluster.apple.units
-    :worth => grades.earned_by_shares(tree.grades, cluster.apple, tree.growth.size_spread)
+    :milligrams => apple.units
+    :worth => grades.earned_by_shares(tree.grades, apple, tree.growth.size_spread)
   }
 }
 
@@ -43,9 +47,32 @@ proof fn measure_adds_up(tree: Tree, picked: Crop, packout: Packout, measure: Me
     == positions.map(grade => binned(tree, branches, Size.of(grade), measure))
   prove packout.graded.sum(bin => measured(bin, measure))
     == positions.sum(grade => binned(tree, branches, Size.of(grade), measure))
-  prove measured(packout.whole, measure)
-      == branches.sum(own => own.clusters.sum(cluster => unsorted(tree, cluster, measure))) by {
-    cases measure
+  whole_is_unsorted(tree, picked, packout.whole, measure)
+}
+
+proof fn whole_is_unsorted(tree: Tree, picked: Crop, whole: Bin, measure: Measure) {
+  require every own in picked.branches { own.kept == own.clusters.sum(cluster => cluster.kept) }
+  require is_whole_of(tree, picked, whole)
+  claim measured(whole, measure)
+    == picked.branches.sum(own => own.clusters.sum(cluster => unsorted(tree, cluster, measure)))
+
+  match measure {
+    :millionths => {
+      prove every own in picked.branches {
+        own.clusters.sum(cluster => unsorted(tree, cluster, measure)) == 1_000_000 * own.kept
+      }
+    }
+    :milligrams => {
+      prove every own in picked.branches {
+        own.clusters.sum(cluster => unsorted(tree, cluster, measure)) == crop.milligrams(own)
+      }
+    }
+    :worth => {
+      prove every own in picked.branches {
+        own.clusters.sum(cluster => unsorted(tree, cluster, measure))
+          == crop.exact_worth(tree, own.clusters)
+      }
+    }
   }
 }
 
@@ -83,5 +110,33 @@ proof fn each_cluster_is_sorted_once(tree: Tree, clusters: [Cluster], measure: M
     (grade, cluster) => amount(tree, cluster, Size.of(grade), measure),
     grade => in_grade(tree, clusters, Size.of(grade), measure),
     cluster => positions.sum(grade => amount(tree, cluster, Size.of(grade), measure)),
+  )
+  prove every cluster in clusters {
+    positions.sum(grade => amount(tree, cluster, Size.of(grade), measure))
+        + amount(tree, cluster, none, measure)
+      == unsorted(tree, cluster, measure)
+  } by {
+    each_apple_is_sorted_once(tree, cluster, measure)
+  }
+}
+
+proof fn each_apple_is_sorted_once(tree: Tree, cluster: Cluster, measure: Measure) {
+  spec positions = range_list(0, tree.grades.ascending.size)
+  claim positions.sum(grade => amount(tree, cluster, Size.of(grade), measure))
+      + amount(tree, cluster, none, measure)
+    == unsorted(tree, cluster, measure)
+
+  prove positions.sum(grade => amount_each(tree, cluster.apple, Size.of(grade), measure))
+        + amount_each(tree, cluster.apple, none, measure)
+      == unsorted_each(tree, cluster.apple, measure) by {
+    grades.shares_add_up(tree.grades, cluster.apple, tree.growth.size_spread)
+    cases measure
+  }
+
+  sum_scaled(
+    positions,
+    cluster.kept,
+    grade => amount_each(tree, cluster.apple, Size.of(grade), measure),
+    grade => amount(tree, cluster, Size.of(grade), measure),
   )
 }
