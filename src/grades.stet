@@ -108,6 +108,13 @@ pub fn Grades.share(self, grade: Size?, average: AppleWeight, spread: SizeSpread
   claim never panics
   claim 0 <= result.apples <= 1 and 0 <= result.weight <= average
 
+  // No grade gets any of an apple that can't reach it, even at three standard deviations.
+  claim if grade is some(at)
+      and @ascending.get(at) is some(own)
+      and 1_000 * own.from_grams.units > (1_000 + 3 * spread.units) * average.units {
+    result == Share {}
+  }
+
   // With no spread, the whole apple is in the grade of its average.
   claim if spread == 0 {
     result == if @find(average) == grade { Share { apples: 1, weight: average } } else { Share {} }

@@ -30,6 +30,12 @@ pub proof fn no_limb_breaks(tree: Tree, borne: Crop, limb: Size) {
   crop.load_is_all_fruit(tree, borne.branches, borne.loads, limb)
 }
 
+// Nor is the heavy load that the report shows ever over the limit.
+pub proof fn no_heavy_load_is_over(tree: Tree, borne: Crop, limb: Size, milligrams: Int) {
+  require is_borne(tree, borne), heavy.is_heavy_load(tree, borne, limb, milligrams)
+  claim milligrams <= tree.branches[limb].max_load_kg.units * 1_000
+}
+
 // Which branch loses an apple next. Pulling the smallest evens out the sizes, and pulling the
 // largest crowds the crop onto a few branches, where it stays small.
 pub type Order = smallest_first | largest_first
