@@ -93,6 +93,7 @@ fn square_root(square: i128) -> Int {
 
   var low = 0, high = 1 << 60
   while high - low > 1 {
+    // The root stays between the two.
     invariant 0 <= low < high and low * low <= square < high * high
 
     middle = low + (high - low) / 2

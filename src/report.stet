@@ -200,11 +200,7 @@ fn block_rows(tree: Tree, sales: [Sale]) -> List<Row> {
   )
 
   var rows: List<Row> = [["Grade", "Full trays", "Value"]]
-  for grade, sale in reverse sales {
-    invariant rows.size == sales.size - grade + 1
-
-    rows.push(block_row(grade_name(tree, grade), sale))
-  }
+  for grade, sale in reverse sales { rows.push(block_row(grade_name(tree, grade), sale)) }
 
   whole = Sale { trays: sales.sum(sale => sale.trays), cents: sales.sum(sale => sale.cents) }
   rows.push(block_row("Whole block", whole))

@@ -39,14 +39,9 @@ proof fn measure_adds_up(tree: Tree, picked: Crop, packout: Packout, measure: Me
   positions = range_list(0, tree.grades.ascending.size)
   branches = picked.branches
   each_branch_is_sorted_once(tree, branches, measure)
-  prove every grade, bin in packout.graded {
-    measured(bin, measure) == binned(tree, branches, grade, measure)
-  }
 
   prove packout.graded.map(bin => measured(bin, measure))
     == positions.map(grade => binned(tree, branches, Size.of(grade), measure))
-  prove packout.graded.sum(bin => measured(bin, measure))
-    == positions.sum(grade => binned(tree, branches, Size.of(grade), measure))
   whole_is_unsorted(tree, picked, packout.whole, measure)
 }
 

@@ -19,13 +19,11 @@ pub proof fn never_shrinks(
   if 0 < from and to < width {
     first = from * (steps * fine) / width
     second = to * (steps * fine) / width
-    prove 0 <= first <= second < steps * fine
     reading_rises(apples_below, first, second)
     reading_rises(excess_below, first, second)
     lighter = (1_000 - reach) * look_up(apples_below, first) + reach * look_up(excess_below, first)
     heavier =
       (1_000 - reach) * look_up(apples_below, second) + reach * look_up(excess_below, second)
-    prove lighter <= heavier
     prove lighter * average.units <= heavier * average.units
   }
 }
