@@ -102,6 +102,9 @@ fn collect(tree: Tree, branches: [BranchCrop], grade: Size?) -> Bin {
   claim is_bin_of(tree, branches, grade, result) and is_real(tree, result)
   claim result.worth == grades.earned(tree.grades, grade, result.weight.units)
 
+  // The undersized share earns nothing.
+  claim if grade is none { result.worth == 0 }
+
   price = if grade is some(at) { tree.grades.ascending[at].price_per_tray.units } else { 0 }
   var bin = Bin {}
   for at, branch in branches {

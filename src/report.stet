@@ -213,7 +213,11 @@ fn block_row(name: Str, sale: Sale) -> Row {
   [name, "{sale.trays}", "${sale.cents / 100}.{Int(sale.cents % 100).zero_pad(2)}"]
 }
 
-fn kilograms(weight: Grams) -> Text { hundredths(weight.units) }
+fn kilograms(weight: Grams) -> Text {
+  claim shows_ratio(result, weight.units, 1_000_000)
+
+  hundredths(weight.units)
+}
 
 fn hundredths(millionths: Int) -> Text {
   claim shows_ratio(result, millionths, 1_000_000)
