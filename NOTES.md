@@ -57,13 +57,14 @@ None.
 - The largest grade has no upper end. To mark down oversized fruit, add a grade at a lower price.
 - What the limits demand is found by pulling an overloaded limb's smallest apples, and then putting
   apples back wherever there's room.
-- If no thinning earns anything, only what the limits demand is pulled, and the last line says that
-  the crop is worthless.
+- If no thinning earns anything, only what the limits demand is pulled, and the plan says that the
+  crop is worthless. A block is still printed after that.
 - Weights are predicted to the milligram. Sizes are printed rounded down to a gram. Kilograms, trays
   and dollars are rounded to the nearest hundredth, so a total can differ a little from its rows.
 - Branches' names must differ, and so must grades', ignoring case and spaces at either end. A grade
   may share its name with a branch. Two grades can't start at the same weight. A field that isn't
   known is refused, so that a misspelling is noticed.
+- `"trees": null` counts as leaving it out, as it does for `grows_from`.
 - A refusal names one mistake, even if there are several. It quotes a name as it was written (the
   later one, for a repeat), and numbers a blank one as it's listed, from 1.
 - Figures have ranges far beyond any real tree, such as 1 to 1,000 apples in a cluster and 10 kg for

@@ -67,7 +67,8 @@ branches' Size, Grade and Load show the averages.
 It's then a limb's **heavy load** that's kept within its limit. That's its load, plus 2 ×
 `size_spread` × the square root of the sum of the squared average weights of every apple on it or
 beyond it. The heavy load allows for chance among apples, and not for a better season, which would
-make them all heavier together. To allow for that, lower `max_load_kg`.
+make them all heavier together. To allow for that, lower `max_load_kg`. Even by chance, a limb
+passes its heavy load about one time in 45.
 
 With `trees`, the report ends with the block's full trays in each grade, and their value. They're
 the one tree's unrounded trays times `trees`, rounded down.
@@ -80,7 +81,7 @@ The search (src/plan.stet) pulls the smallest apple again and again, and takes t
 way. Then it tries changing several branches at once, from that crop and from some that are crowded
 onto a few branches, which can pay if large fruit is marked down. Last, it tries every count on each
 branch. A tree always gets the same plan. One of 100 branches takes about a second, and one of 3,000
-a minute or two.
+a minute or two. Weak limbs can make that a few times as long, and a spread adds up to about half.
 
 ## What's proved, and what's tested
 The proofs cover every run that ends in a plan. They don't show that a run never panics.
@@ -98,11 +99,13 @@ The proofs cover every run that ends in a plan. They don't show that a run never
 - The spread is even: no cluster keeps two more than another, unless that one keeps all that it has.
 - Each apple's weight is the one that the model gives for this plan's counts on the whole tree. That
   the model computes the right weight is only tested.
-- The predicted weight of all the apples on a limb and beyond it is within that limb's limit.
-- An apple that's predicted below the smallest grade is valued at nothing. Any other is valued by
-  weight, at the price of the largest grade that it reaches.
-- The plan is the lightly thinned one in the report's last line, or else is worth more than that.
-  In that crop, every limb is within its limit, and no branch has room for one more apple.
+- Each limb's heavy load, from all the apples on it and beyond it, is within that limb's limit, with
+  no rounding. So is their predicted weight.
+- An apple is valued by its shares. Each is paid by weight at its grade's price, and the undersized
+  one earns nothing. No grade gets any of an apple that's over three standard deviations short of
+  it. With no spread, all of an apple is in the largest grade that it reaches, or is undersized.
+- The plan is the lightly thinned one that the report compares it with, or else is worth more.
+  In that crop, every heavy load is within its limit, and no branch has room for one more apple.
 - No other count on any one branch, spread evenly over its clusters, is both bearable and worth
   more. An uneven spread can be worth much more (see NOTES.md).
 - The search ends.
@@ -113,11 +116,15 @@ The proofs cover every run that ends in a plan. They don't show that a run never
   the kind of instruction and its numbers. Putting those into English is only tested.
 - An instruction is followed by "This does not cover its side branches." exactly when the branch
   starts with apples, and so does some branch beyond it.
-- Each grade's row counts just the apples in that grade. Before rounding, those rows and the
-  undersized one add up to the whole tree's apples, weight and value.
+- Each grade's row counts just that grade's share of each apple. Before rounding, those rows and the
+  undersized one add up exactly to the whole tree's apples, weight and value. No share is negative.
 - Undersized fruit fills no trays.
-- The cells for apples, keep, pull, load, limit, weight, trays and value show the plan's numbers, in
-  the right row, and to the nearest hundredth if they're rounded.
+- The block's trees fill every tray that it promises in a grade, and not one more, going by the one
+  tree's unrounded weight in that grade. Value is those trays times the price, and "Whole block" is
+  the exact sum of the rows.
+- The cells for apples, keep, pull, load, heavy load, limit, weight, trays and value show the plan's
+  numbers, in the right row, and to the nearest hundredth if they're rounded. A branch's row has a
+  heavy load just when there's a spread.
 - The report is written for the plan that was chosen for the tree that was read. If the command then
   exits with 0, it has printed all of that report.
 
@@ -125,19 +132,25 @@ The proofs cover every run that ends in a plan. They don't show that a run never
 - The model's weights. On generated trees in which every figure varies, they match a second solver's
   to the milligram (src/model.tests), and three cases match figures that were worked out by hand.
   They haven't been compared with a real harvest.
+- That the shares follow the normal curve. The share below a weight matches a second calculation's,
+  to a millionth of an apple and a milligram (src/sizes.tests), and two match figures from printed
+  tables.
+- That `trees` never changes the plan.
 - That the fruit gets no more sugar than the sunlit leaves supply, allowing half a milligram an
   apple for rounding. The tests include starving trees, whose fruit takes 99% of it or more.
 - Reading the JSON, its defaults and ranges, which spellings of a name count as the same or as
   blank, and the messages for mistakes.
 - The instructions' wording, the Size and Grade columns of the branches' table, the headings, the
-  last line, and joining the rows into one report. On generated trees, a simulated worker follows
-  the printed words, and every cell is worked out again from what that leaves (src/audit.tests).
+  line on the lightly thinned crop, and joining the rows into one report, with the block for the
+  given number of trees. On generated trees, a simulated worker follows the printed words, and every
+  cell is worked out again from what that leaves (src/audit.tests).
 - That the lightly thinned crop is found by pulling the smallest apples first. Pulling larger ones
   could meet the limits with fewer pulls.
 - How near the search comes to the best evenly spread plan, which it may miss. On 100 small trees
   whose prices rise with size, it's within 3% of an exhaustive search on each, and within 0.3% on
-  average. On 40 larger ones with a markdown for oversized fruit, it's at most 3% behind a known
-  plan. With such prices and weak limbs, it can still miss by far more (see NOTES.md).
+  average, as it is on 30 with a spread. On 40 larger ones with a markdown for oversized fruit, it's
+  at most 3% behind a known plan. With such prices and weak limbs, it can still miss by far more
+  (see NOTES.md).
 
 **Checked on every run:** that the sugar levels settle, and that no apple shrinks or passes full
 size. Otherwise the program stops, and prints no plan.
