@@ -1,7 +1,9 @@
 # Notes
 
 ## Open questions
-None.
+- Should a `keep` be able to overrule the cluster maximum or a limb's limit? The ticket says that the
+  branch keeps that many, but doesn't lift rules 2 and 3. So a `keep` that can't be met within them
+  is refused, with exit code 1. To leave more fruit, raise `max_per_cluster` or `max_load_kg`.
 
 ## Decided by the owner
 - The spread stays even. Doubles rub and shelter pests, so they aren't wanted on a branch that has
@@ -31,9 +33,9 @@ None.
 4. The share of an apple that's below the smallest grade is undersized: it earns nothing and fills
    no trays. Each other share is paid by its own weight, at its grade's price.
 5. The fruit never gets more sugar than the leaves supply.
-6. Among plans that are evenly spread on each branch, thinning beyond what the limits demand never
-   loses the grower money. It doesn't stop while pulling one more apple would give another such
-   plan that's worth more, and that the limbs could bear.
+6. Among plans that have the fixed counts and are evenly spread on each branch, thinning beyond what
+   the limits demand never loses the grower money. It doesn't stop while pulling one more apple
+   would give another such plan that's worth more, and that the limbs could bear.
 7. A worker who follows a branch's instruction leaves exactly the apples that the plan counted on.
 8. The row of a branch with apples says that it leaves out the side branches, exactly when there are
    apples on them too.
@@ -42,6 +44,9 @@ None.
     and to their predicted weight. No share is negative.
 11. The block never promises more trays of a grade than its trees fill.
 12. The number of trees never changes the plan.
+13. In any plan that's printed, a branch with a `keep` keeps exactly that many apples. So it does in
+    the lightly thinned crop.
+14. The plan is never worth less than the lightly thinned crop that it's compared with.
 
 ## Other rules
 - A branch's kept apples are spread evenly: no doubles until every cluster has a single, and so on.
@@ -56,7 +61,11 @@ None.
   are counted from those weights, so a million trees turn each milligram into a kilogram.
 - The largest grade has no upper end. To mark down oversized fruit, add a grade at a lower price.
 - What the limits demand is found by pulling an overloaded limb's smallest apples, and then putting
-  apples back wherever there's room.
+  apples back wherever there's room. Neither touches a branch with a `keep`.
+- Thinning one branch makes the apples on the others heavier. So the plan may leave a branch
+  crowded, and earn less, to hold a limb with a fixed count within its limit.
+- With any `keep`, even a 0 on a branch that has no apples, the line after the grades' table begins
+  "With the fixed counts".
 - If no thinning earns anything, only what the limits demand is pulled, and the plan says that the
   crop is worthless. A block is still printed after that.
 - Weights are predicted to the milligram. Sizes are printed rounded down to a gram. Kilograms, trays
@@ -64,7 +73,7 @@ None.
 - Branches' names must differ, and so must grades', ignoring case and spaces at either end. A grade
   may share its name with a branch. Two grades can't start at the same weight. A field that isn't
   known is refused, so that a misspelling is noticed.
-- `"trees": null` counts as leaving it out, as it does for `grows_from`.
+- `null` counts as leaving out `trees` or `keep`, as it does for `grows_from`.
 - A refusal names one mistake, even if there are several. It quotes a name as it was written (the
   later one, for a repeat), and numbers a blank one as it's listed, from 1.
 - Figures have ranges far beyond any real tree, such as 1 to 1,000 apples in a cluster and 10 kg for
