@@ -170,10 +170,11 @@ test "figures at the ends of their ranges make no sugar from nothing" (
   trunk: Branch,
   others: [(u8, Branch?); 3],
 ) {
-  var branches: List<Branch> = [Branch { ..trunk, name: "0", grows_from: none }]
+  var branches: List<Branch> = [Branch { ..trunk, name: "0", grows_from: none, keep: none }]
   for (limb, drawn) in others {
     at = branches.size
-    branches.push(Branch { ..(drawn else continue), name: "{at}", grows_from: "{Int(limb) % at}" })
+    side = drawn else continue
+    branches.push(Branch { ..side, name: "{at}", grows_from: "{Int(limb) % at}", keep: none })
   }
 
   described = Description { ..describe(branches), growth, max_per_cluster: 1_000 }

@@ -567,12 +567,14 @@ test "any figures that are in range get a plan" (
       name: "trunk",
       grows_from: none,
       clusters: trunk.clusters.first_items(2),
+      keep: none,
     },
     tree.Branch {
       ..limb,
       name: "limb",
       grows_from: "trunk",
       clusters: limb.clusters.first_items(2),
+      keep: none,
     },
   ]
   sample = tree.Tree(tree.Description {

@@ -5,12 +5,14 @@ import scan
 import unicode
 import ./grades { AppleWeight, BadName, Grade, Grades, SameWeight }
 import ./sizes { SizeSpread }
+import ./thinning
 
 pub type Kilograms = Decimal(3)
 pub type Load = Kilograms where 0 <= it <= 1_000_000
 pub type TrayWeight = Kilograms where 0.1 <= it <= 1_000_000
 pub type ClusterSize = Int where 1 <= it <= 1_000
 pub type MaxPerCluster = Int where it >= 0
+pub type FixedCount = Int where it >= 0
 pub type TreeCount = Int where 1 <= it <= 1_000_000
 
 type Days = Int where 1 <= it <= 365
@@ -41,6 +43,7 @@ pub data Branch {
   sunlight: Fraction = 1.0,
   max_load_kg: Load,  // This has no default, so that a limb is never unlimited by an oversight.
   clusters: List<ClusterSize> = [],
+  keep: FixedCount? = none,
 }
 
 pub data Description {
@@ -105,6 +108,13 @@ pub spec fn form_one_tree(branches: [Branch]) -> Bool {
   }
 }
 
+// No branch has a `keep` that's more than its clusters can hold, within the grower's maximum.
+pub spec fn have_enough_apples(branches: [Branch], limit: Int) -> Bool {
+  every branch in branches {
+    if branch.keep is some(keep) { keep <= thinning.kept_at_level(branch.clusters, limit) }
+  }
+}
+
 pub data Invalid { message: Text }
 
 pub fn parse(text: Str) -> Tree {
@@ -131,12 +141,15 @@ pub fn Tree.new(description: Description) -> Tree {
       and result.name == description.name
   }
 
+  claim if succeeds { have_enough_apples(result.branches, result.max_per_cluster) }
+
   // A sound description is never refused.
   claim if not description.grades.is_empty()
       and grades.have_own_names(description.grades)
       and grades.start_apart(description.grades)
       and not description.branches.is_empty()
-      and form_one_tree(description.branches) {
+      and form_one_tree(description.branches)
+      and have_enough_apples(description.branches, description.max_per_cluster) {
     succeeds
   }
 
@@ -156,6 +169,9 @@ pub fn Tree.new(description: Description) -> Tree {
     fail Invalid { message }
   }
 
+  parents = find_parents(description.branches)
+  for branch in description.branches { check_keep(branch, description.max_per_cluster) }
+
   Tree {
     name: description.name,
     max_per_cluster: description.max_per_cluster,
@@ -164,7 +180,7 @@ pub fn Tree.new(description: Description) -> Tree {
     growth: description.growth,
     grades: ordered,
     branches: description.branches,
-    parents: find_parents(description.branches),
+    parents,
   }
 }
 
@@ -212,6 +228,22 @@ fn find_parents(branches: [Branch]) -> List<Size> {
   }
 
   parents
+}
+
+fn check_keep(branch: Branch, limit: MaxPerCluster) {
+  claim fails
+    == (branch.keep is some(keep) and keep > thinning.kept_at_level(branch.clusters, limit))
+
+  keep = branch.keep else return
+  start = branch.clusters.sum()
+  if keep > start {
+    fail invalid(branch, "has a keep of {keep}, but starts with only {start}")
+  }
+
+  most = thinning.capacity(branch.clusters, limit)
+  if keep > most {
+    fail invalid(branch, "has a keep of {keep}, but max_per_cluster allows it only {most}")
+  }
 }
 
 fn invalid(branch: Branch, problem: Str) -> Invalid {

@@ -162,3 +162,23 @@ test "a spread of sizes is 0 unless it's given, and is 0 to 0.3 with three decim
   expect complaint(field, "{field} \"size_spread\": {bad},")
     .starts_with(`line 3: "growth.size_spread": `)
 }
+
+test "a keep is optional, and is a whole number from 0 up" {
+  field = `"clusters": [5, 3]`
+  expect parse(text).branches[1].keep is none
+  expect parse(text.replace(field, "{field}, \"keep\": null")).branches[1].keep is none
+  keep = each(0, 4)
+  expect parse(text.replace(field, "{field}, \"keep\": {keep}")).branches[1].keep == keep
+
+  bad = each("-1", "1.5", "true", `"all"`, "[1]", "1e30")
+  expect complaint(field, "{field}, \"keep\": {bad}").starts_with(`line 9: "branches[1].keep": `)
+}
+
+test "a keep can't be more than the branch's own apples, or than the cluster maximum allows" {
+  expect complaint("[5, 3]", `[5, 3], "keep": 9`)
+    == `branch "north" has a keep of 9, but starts with only 8`
+  expect complaint("[5, 3]", `[5, 1], "keep": 4`)
+    == `branch "north" has a keep of 4, but max_per_cluster allows it only 3`
+  expect complaint(`"max_load_kg": 50`, `"max_load_kg": 50, "keep": 1`)
+    == `branch "trunk" has a keep of 1, but starts with only 0`
+}
