@@ -63,6 +63,7 @@ fn check_work(described: Description, table: [List<Text>]) -> List<List<Int>> {
 
     left = worker.follow(words, start)
     expect left.all(count => count <= described.max_per_cluster)
+    expect branch.keep is none or branch.keep == left.sum()
     expect table[at][..4] == counts(branch.name, start.sum(), left.sum())
     kept.push(left)
     apples += start.sum()

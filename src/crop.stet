@@ -23,8 +23,16 @@ pub spec fn is_crop_of(tree: Tree, crop: Crop) -> Bool {
     and (every at, branch in crop.branches {
       is_thinning_of(tree.branches[at].clusters, tree.max_per_cluster, branch)
     })
+    and has_fixed_counts(tree, crop.branches)
     and are_weights_of(tree, crop.branches)
     and are_loads_of(tree, crop.branches, crop.loads)
+}
+
+// Each branch with a `keep` keeps exactly that many apples.
+pub spec fn has_fixed_counts(tree: Tree, branches: [BranchCrop]) -> Bool {
+  branches.size == tree.branches.size and every at, branch in branches {
+    if tree.branches[at].keep is some(keep) { branch.kept == keep }
+  }
 }
 
 pub spec fn is_thinning_of(start: [ClusterSize], limit: Int, branch: BranchCrop) -> Bool {
@@ -117,19 +125,24 @@ pub fn capacity(tree: Tree, at: Size) -> Int {
   thinning.capacity(tree.branches[at].clusters, tree.max_per_cluster)
 }
 
-// Returns the crop if the only thinning is to the grower's maximum.
+// Returns the crop if the only thinning is to the fixed counts and the grower's maximum.
 pub fn Crop.fullest(tree: Tree) -> Crop {
   claim is_crop_of(tree, result)
   claim every at, branch in result.branches {
-    branch.kept == thinning.kept_at_level(tree.branches[at].clusters, tree.max_per_cluster)
+    tree.is_fixed(at)
+      or branch.kept == thinning.kept_at_level(tree.branches[at].clusters, tree.max_per_cluster)
   }
 
-  ripen(tree, List.filled_by(tree.branches.size, at => thin(tree, at, capacity(tree, at))))
+  branches = List.filled_by(tree.branches.size, at => {
+    thin(tree, at, tree.branches[at].keep else capacity(tree, at))
+  })
+
+  ripen(tree, branches)
 }
 
 // Returns the crop if the branch at `at` keeps `keep` apples, and the others keep what they do now.
 pub fn Crop.keeping(self, tree: Tree, at: Size, keep: Int) -> Crop {
-  proved require is_crop_of(tree, self)
+  proved require is_crop_of(tree, self) and at < tree.branches.size and not tree.is_fixed(at)
   claim is_crop_of(tree, result)
   claim every other, branch in result.branches {
     branch.kept == if other == at { keep } else { @branches[other].kept }
@@ -156,7 +169,7 @@ fn thin(tree: Tree, at: Size, keep: Int) -> BranchCrop {
 
 // Grows the apples to their weights at harvest.
 fn ripen(tree: Tree, take branches: List<BranchCrop>) -> Crop {
-  proved require branches.size == tree.branches.size and every at, branch in branches {
+  proved require has_fixed_counts(tree, branches) and every at, branch in branches {
     is_thinning_of(tree.branches[at].clusters, tree.max_per_cluster, branch)
   }
 

@@ -36,26 +36,37 @@ pub proof fn no_heavy_load_is_over(tree: Tree, borne: Crop, limb: Size, milligra
   claim milligrams <= tree.branches[limb].max_load_kg.units * 1_000
 }
 
+// Whether a limb, or a branch beyond it, has a `keep` above 0.
+pub spec fn carries_fixed_apples(tree: Tree, limb: Int) -> Bool {
+  any at, branch in tree.branches {
+    crop.is_on(tree.parents, at, limb) and branch.keep is some(keep) and keep > 0
+  }
+}
+
 // Which branch loses an apple next. Pulling the smallest evens out the sizes, and pulling the
 // largest crowds the crop onto a few branches, where it stays small.
 pub type Order = smallest_first | largest_first
+
+// A limb that's over its limit, with no apples left on it or beyond it but the fixed ones.
+pub data Overloaded { limb: Size }
 
 // Pulls apples off overloaded limbs until none is overloaded. Each one that's pulled makes the rest
 // heavier, all over the tree, so every limb is weighed again each time.
 pub fn lighten(tree: Tree, take start: Crop, order: Order = :smallest_first) -> Crop {
   proved require is_crop_of(tree, start)
   claim terminates
-  claim is_borne(tree, result)
-  claim apple_count(result) <= apple_count(old start)
+  claim if succeeds {
+    is_borne(tree, result) and apple_count(result) <= apple_count(old start)
+  }
 
   // A crop that the tree can bear is left alone.
-  claim if is_borne(tree, old start) { result == old start }
+  claim if is_borne(tree, old start) { succeeds and result == old start }
 
   var current = start
   while outermost_overloaded(tree, current) is some(limb) {
     decreases apple_count(current)
 
-    current = pull_one(tree, current, limb, order) else panic("an overloaded limb has fruit")
+    current = pull_one(tree, current, limb, order) else fail Overloaded { limb }
   }
 
   current
@@ -85,16 +96,19 @@ fn outermost_overloaded(tree: Tree, current: Crop) -> Size? {
   none
 }
 
-// Returns the crop with one apple fewer on a limb or on what grows from it, or none if the limb is
-// bare. Limb 0 is the whole tree. Each branch offers its smallest apple, and `order` picks one.
+// Returns the crop with one apple fewer on a limb or on what grows from it, or none if it has only
+// fixed ones. Limb 0 is the whole tree. Each branch offers its smallest apple, and `order` picks
+// one.
 pub fn pull_one(tree: Tree, current: Crop, limb: Size, order: Order) -> Crop? {
   proved require is_crop_of(tree, current)
   claim if result is some(next) {
     is_crop_of(tree, next) and 0 <= apple_count(next) == apple_count(current) - 1
   }
 
-  // So an overloaded limb always has an apple to pull.
-  claim if result is none and limb < tree.branches.size { current.loads[limb] == 0 } by {
+  // So an overloaded limb always has an apple to pull, unless it carries fixed ones.
+  claim if result is none and limb < tree.branches.size and not carries_fixed_apples(tree, limb) {
+    current.loads[limb] == 0
+  } by {
     crop.load_is_all_fruit(tree, current.branches, current.loads, limb)
   }
 
@@ -106,12 +120,12 @@ pub fn pull_one(tree: Tree, current: Crop, limb: Size, order: Order) -> Crop? {
 
     invariant if chosen is none {
       every done in 0..min(at, is_on_limb.size) {
-        not is_on_limb[done] or crop.milligrams(current.branches[done]) == 0
+        not is_on_limb[done] or tree.is_fixed(done) or crop.milligrams(current.branches[done]) == 0
       }
     }
 
     is_on_limb[at] = at == limb or is_on_limb[tree.parents[at]]
-    if not is_on_limb[at] { continue }
+    if not is_on_limb[at] or tree.is_fixed(at) { continue }
     apple = current.branches[at].smallest_apple() else continue
     if chosen is some((other, _)) and not goes_before(order, apple, other) { continue }
     chosen = (apple, at)

@@ -1,4 +1,4 @@
-import ./orchard { DrawnTree, any_thinning, branch, describe, varied, with_spread }
+import ./orchard { DrawnTree, any_thinning, branch, describe, fixed, varied, with_spread }
 import ./sizes { SizeSpread }
 import ./tree { Branch, Load }
 
@@ -41,6 +41,18 @@ test "lightening one limb can overload another, which is then lightened too" {
   ]
   expect Crop.fullest(Tree(describe(branches))).loads[2] < 500
   expect kept_once_lightened(branches) == [0, 0, 2]
+}
+
+test "a limb is lightened around its fixed apples, and fails if they alone are too heavy" {
+  tip = fixed(branch("tip", "limb", 0.0, [2, 2]), 3)
+  trunk = branch("trunk", none, 0.0, [1])
+  expect kept_once_lightened([trunk, branch("limb", "trunk", 0.0, [2, 2], 0.04), tip]) == [1, 1, 3]
+  expect kept_once_lightened([trunk, branch("limb", "trunk", 0.0, [2, 2], 0.03), tip]) == [1, 0, 3]
+  expect kept_once_lightened([
+    trunk,
+    branch("limb", "trunk", 0.0, [2, 2], 0.029),
+    tip,
+  ]) fails Overloaded { limb: 1 }
 }
 
 test "the order decides which of two branches makes room" {

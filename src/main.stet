@@ -41,7 +41,14 @@ fn main() -> u8 {
 
   text = input.utf8() else return report_error(1, "the description isn't UTF-8 text")
   sample = tree.parse(text) catch e { return report_error(1, e.message) }
-  output = report.write(sample, plan.choose(sample), plan.least_thinned(sample))
+  output = report.write(sample, plan.choose(sample), plan.least_thinned(sample)) catch e {
+    name = sample.branches[e.limb].name
+    return report_error(
+      1,
+      "with the fixed counts, no thinning was found that keeps branch \"{name}\" within its max_load_kg",
+    )
+  }
+
   io.with_stdout(add => add(output)) catch e {
     return report_error(3, "the output is incomplete: {e}")
   }

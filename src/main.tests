@@ -3,7 +3,7 @@ import json
 import server/scenarios { CommandResult, run_command, start_command }
 import ./audit
 import ./grades { Grade }
-import ./orchard { branch, with_spread }
+import ./orchard { branch, fixed, with_spread }
 import ./sizes { SizeSpread }
 import ./tree { Branch, Description }
 
@@ -480,6 +480,24 @@ test "the number of trees never changes the plan" (
 ) {
   one = with_spread(orchard.varied(seed), spread)
   expect plan.choose(tree.Tree(Description { ..one, trees })) == plan.choose(tree.Tree(one))
+}
+
+test "fixed apples that a limb can't bear are refused, even if only their margin is over"
+    with scenarios {
+  // With no leaves, four apples weigh 40 g, and have a margin of 4 g for each 0.1 of spread.
+  described = orchard.describe([
+    branch("trunk", none, 0.0, [3]),
+    branch("limb", "trunk", 0.0, [3], 0.044),
+    fixed(branch("tip", "limb", 0.0, [3, 3]), 4),
+  ])
+  with_tool(() => {
+    expect run_command("-", input: json.encode(with_spread(described, 0.1))).exit_code == 0
+    expect run_command("-", input: json.encode(with_spread(described, 0.101))) == CommandResult {
+      exit_code: 1,
+      stderr: "thin: with the fixed counts, no thinning was found that keeps branch \"limb\" "
+        + "within its max_load_kg\n",
+    }
+  })
 }
 
 test "a wrong description exits with 1, and prints no plan" with scenarios {

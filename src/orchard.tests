@@ -3,7 +3,7 @@ import random
 import ./crop { Crop }
 import ./grades { Dollars, Grade, Grams }
 import ./sizes { SizeSpread }
-import ./tree { Branch, ClusterSize, Description, Growth, Kilograms, Load, Tree }
+import ./tree { Branch, ClusterSize, Description, FixedCount, Growth, Kilograms, Load, Tree }
 
 pub fn branch(
   name: Str,
@@ -14,6 +14,8 @@ pub fn branch(
 ) -> Branch {
   Branch { name, grows_from, length_m: 1.0, diameter_mm: 20.0, leaf_m2, max_load_kg, clusters }
 }
+
+pub fn fixed(free: Branch, keep: FixedCount) -> Branch { Branch { ..free, keep } }
 
 pub fn describe(branches: [Branch]) -> Description {
   Description {
@@ -114,11 +116,23 @@ pub fn varied(seed: u32) -> Description {
   }
 }
 
+// Gives about a third of the branches any count that their clusters can hold.
+pub fn with_any_keeps(take described: Description, seed: u32) -> Description {
+  var rng = random.new(seed)
+  limit = described.max_per_cluster
+  for edit own in described.branches {
+    most = own.clusters.sum(size => min(size, limit))
+    if rng.below(3) == 0 { own.keep = FixedCount(rng.between(0, most)) }
+  }
+
+  described
+}
+
 // Returns the crop with a random count on about half of the branches.
 pub fn any_thinning(tree: Tree, seed: u32) -> Crop {
   var rng = random.new(seed), thinned = Crop.fullest(tree)
   for at in 0..tree.branches.size {
-    if rng.chance(0.5) {
+    if rng.chance(0.5) and not tree.is_fixed(at) {
       thinned = thinned.keeping(tree, at, rng.between(0, crop.capacity(tree, at)))
     }
   }

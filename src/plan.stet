@@ -10,13 +10,16 @@ const usual_reach = 6  // the most apples that a small change puts back or pulls
 const crowded_starts = 6
 const crowded_share = 5  // Each crowded start gets a fifth of the trials.
 
-// Returns the crop if apples are only pulled for the cluster maximum and the limbs' strength.
+// Returns the crop if apples are only pulled for the fixed counts, the cluster maximum and the
+// limbs' strength. Fails if it finds no way for the limbs to bear the fixed counts.
 pub fn least_thinned(tree: Tree) -> Crop {
-  claim is_borne(tree, result)
-  claim if is_borne(tree, Crop.fullest(tree)) { result == Crop.fullest(tree) }
+  claim if succeeds { is_borne(tree, result) }
+  claim if is_borne(tree, Crop.fullest(tree)) { succeeds and result == Crop.fullest(tree) }
 
   // No apple is pulled that the limbs have room for.
-  claim every at in 0..tree.branches.size { not has_room(tree, result, at) }
+  claim if succeeds {
+    every at in 0..tree.branches.size { not has_room(tree, result, at) }
+  }
 
   // The last apple that's pulled off a limb may leave room for smaller ones that went before it.
   var current = limbs.lighten(tree, Crop.fullest(tree))
@@ -44,7 +47,9 @@ pub fn least_thinned(tree: Tree) -> Crop {
 // Whether a branch could keep one more apple, within the cluster maximum and every limb's limit.
 spec fn has_room(tree: Tree, current: Crop, at: Size) -> Bool {
   kept = current.branches[at].kept
-  kept < crop.capacity(tree, at) and is_borne(tree, current.keeping(tree, at, kept + 1))
+  not tree.is_fixed(at)
+    and kept < crop.capacity(tree, at)
+    and is_borne(tree, current.keeping(tree, at, kept + 1))
 }
 
 spec fn pulled_count(current: Crop) -> Int { current.branches.sum(branch => branch.pulled) }
@@ -58,30 +63,34 @@ fn put_one_back(tree: Tree, current: Crop, at: Size) -> Crop? {
   }
 
   kept = current.branches[at].kept
-  if kept >= crop.capacity(tree, at) { return none }
+  if tree.is_fixed(at) or kept >= crop.capacity(tree, at) { return none }
   fuller = current.keeping(tree, at, kept + 1)
   if limbs.can_bear(tree, fuller) { fuller } else { none }
 }
 
 pub fn choose(tree: Tree) -> Crop {
   claim terminates
-  claim is_borne(tree, result)
-  claim worth_of(tree, result) >= worth_of(tree, least_thinned(tree))
-
-  // No apple is pulled beyond what the limits demand, unless the crop is then worth more.
-  claim worth_of(tree, result) > worth_of(tree, least_thinned(tree))
-    or result == least_thinned(tree)
-
-  // No other count on any one branch would be worth more, if the tree could bear it.
-  claim every at in 0..tree.branches.size {
-    every keep in 0..=crop.capacity(tree, at) {
-      if is_borne(tree, result.keeping(tree, at, keep)) {
-        worth_of(tree, result.keeping(tree, at, keep)) <= worth_of(tree, result)
-      }
-    }
+  claim succeeds == (least_thinned(tree) returns _)
+  claim if succeeds {
+    is_borne(tree, result) and crop.has_fixed_counts(tree, result.branches)
   }
 
-  var best = best_of_all_starts(tree)
+  claim if succeeds {
+    worth_of(tree, result) >= worth_of(tree, least_thinned(tree))
+  }
+
+  // No apple is pulled beyond what the limits demand, unless the crop is then worth more.
+  claim if succeeds {
+    worth_of(tree, result) > worth_of(tree, least_thinned(tree)) or result == least_thinned(tree)
+  }
+
+  // No other count on any one branch that isn't fixed would be worth more, if the tree could bear
+  // it.
+  claim if succeeds {
+    every at in 0..tree.branches.size { tree.is_fixed(at) or has_best_count(tree, result, at) }
+  }
+
+  var best = best_of_all_starts(tree, least_thinned(tree))
   loop {
     decreases i128.max_value() - worth_of(tree, best)
 
@@ -90,41 +99,45 @@ pub fn choose(tree: Tree) -> Crop {
     for at in 0..tree.branches.size {
       invariant is_borne(tree, best) and (worth_of(tree, best) > before or best == start)
       invariant if worth_of(tree, best) == before {
-        every done in 0..at {
-          every keep in 0..=crop.capacity(tree, done) {
-            if is_borne(tree, start.keeping(tree, done, keep)) {
-              worth_of(tree, start.keeping(tree, done, keep)) <= before
-            }
-          }
-        }
+        every done in 0..at { tree.is_fixed(done) or has_best_count(tree, start, done) }
       }
 
-      best = best_for_branch(tree, best, at)
+      if not tree.is_fixed(at) { best = best_for_branch(tree, best, at) }
     }
 
     if best.worth(tree) == before { return best }
   }
 }
 
+spec fn has_best_count(tree: Tree, current: Crop, at: Size) -> Bool {
+  every keep in 0..=crop.capacity(tree, at) {
+    if is_borne(tree, current.keeping(tree, at, keep)) {
+      worth_of(tree, current.keeping(tree, at, keep)) <= worth_of(tree, current)
+    }
+  }
+}
+
 // If larger fruit can fetch less, the best plan may crowd the crop onto a few branches to keep it
 // small. No small change leads there from a crop of even sizes, so the search also starts from
 // crowded crops, with more and more of the branches bare.
-fn best_of_all_starts(tree: Tree) -> Crop {
+fn best_of_all_starts(tree: Tree, least: Crop) -> Crop {
+  proved require is_borne(tree, least)
   claim is_borne(tree, result)
-  claim worth_of(tree, result) > worth_of(tree, least_thinned(tree))
-    or result == least_thinned(tree)
+  claim worth_of(tree, result) > worth_of(tree, least) or result == least
 
   full = Crop.fullest(tree)
   trials = min(trials_per_apple * full.branches.sum(branch => branch.kept), max_trials)
   var rng = random.new(0)  // The seed is fixed, so that a tree always gets the same plan.
-  var best = rearrange(tree, best_on_the_way_down(tree), :smallest_first, trials, edit rng)
+  var best = rearrange(tree, best_on_the_way_down(tree, least), :smallest_first, trials, edit rng)
   for round in 0..crowded_starts {
     var start = copy full
     for at in 0..tree.branches.size {
-      if rng.below(crowded_starts) < round { start = start.keeping(tree, at, 0) }
+      if rng.below(crowded_starts) < round and not tree.is_fixed(at) {
+        start = start.keeping(tree, at, 0)
+      }
     }
 
-    start = limbs.lighten(tree, start, :largest_first)
+    start = limbs.lighten(tree, start, :largest_first) catch _ { continue }
     candidate = rearrange(tree, start, :largest_first, trials / crowded_share, edit rng)
     if candidate.worth(tree) > best.worth(tree) { best = candidate }
   }
@@ -133,18 +146,19 @@ fn best_of_all_starts(tree: Tree) -> Crop {
 }
 
 // Prices jump from grade to grade, so a crop's value can stay flat or dip before it rises again.
-// So this pulls the smallest apple until the tree is bare, and returns the best crop on the way.
-fn best_on_the_way_down(tree: Tree) -> Crop {
+// So this pulls the smallest apple until only fixed ones are left, or they grow too heavy for a
+// limb, and returns the best crop on the way.
+fn best_on_the_way_down(tree: Tree, least: Crop) -> Crop {
+  proved require is_borne(tree, least)
   claim is_borne(tree, result)
-  claim worth_of(tree, result) > worth_of(tree, least_thinned(tree))
-    or result == least_thinned(tree)
+  claim worth_of(tree, result) > worth_of(tree, least) or result == least
 
-  var current = least_thinned(tree), best = current, best_worth = current.worth(tree)
+  var current = copy least, best = current, best_worth = current.worth(tree)
   while limbs.pull_one(tree, current, 0, :smallest_first) is some(next) {
     decreases crop.apple_count(current)
     invariant best_worth == worth_of(tree, best)
 
-    current = limbs.lighten(tree, next)
+    current = limbs.lighten(tree, next) catch _ { break }
     worth = current.worth(tree)
     if worth > best_worth {
       best = current
@@ -165,7 +179,7 @@ fn rearrange(tree: Tree, start: Crop, order: Order, trials: Int, edit rng: rando
 
   var fruiting = List<Size>()
   for at in 0..tree.branches.size {
-    if crop.capacity(tree, at) > 0 { fruiting.push(at) }
+    if crop.capacity(tree, at) > 0 and not tree.is_fixed(at) { fruiting.push(at) }
   }
 
   if fruiting.size < 2 { return start }
@@ -187,7 +201,7 @@ fn rearrange(tree: Tree, start: Crop, order: Order, trials: Int, edit rng: rando
       if keep != kept { candidate = candidate.keeping(tree, at, keep) }
     }
 
-    candidate = limbs.lighten(tree, candidate, order)
+    candidate = limbs.lighten(tree, candidate, order) catch _ { continue }
     worth = candidate.worth(tree)
     if worth > best_worth {
       best = candidate
@@ -203,7 +217,7 @@ fn rearrange(tree: Tree, start: Crop, order: Order, trials: Int, edit rng: rando
 // Tries every count on one branch, and lightens whichever limbs that overloads. The fullest goes
 // first, so that a tie goes to the count that's less work.
 fn best_for_branch(tree: Tree, start: Crop, at: Size) -> Crop {
-  proved require is_borne(tree, start) and at < tree.branches.size
+  proved require is_borne(tree, start) and at < tree.branches.size and not tree.is_fixed(at)
   claim is_borne(tree, result)
   claim worth_of(tree, result) > worth_of(tree, start) or result == start
   claim every keep in 0..=crop.capacity(tree, at) {
@@ -221,7 +235,7 @@ fn best_for_branch(tree: Tree, start: Crop, at: Size) -> Crop {
     // Putting apples back only to pull them again would take time in the square of their number.
     if keep > start.branches[at].kept and not limbs.can_bear(tree, changed) { continue }
 
-    candidate = limbs.lighten(tree, changed)
+    candidate = limbs.lighten(tree, changed) catch _ { continue }
     worth = candidate.worth(tree)
     if worth > best_worth {
       best = candidate

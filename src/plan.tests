@@ -1,7 +1,7 @@
 import random
 import ./grades { Dollars, Grade, Grams }
 import ./model
-import ./orchard { DrawnTree, branch, describe, with_spread }
+import ./orchard { DrawnTree, branch, describe, fixed, with_spread }
 import ./sizes { SizeSpread }
 import ./tree { Branch, Description }
 
@@ -45,7 +45,7 @@ test "a branch that's cut off from the rest settles for the grade that it can re
   // The way down strips the starved branch while it's still thinning the trunk for larger apples.
   starved = Branch { ..branch("starved", "trunk", 0.085, [2, 2, 2]), diameter_mm: 0.001 }
   tree = Tree(describe([branch("trunk", none, 1.2, List.filled(20, 3)), starved]))
-  expect choose(tree).worth(tree) > best_on_the_way_down(tree).worth(tree)
+  expect choose(tree).worth(tree) > best_on_the_way_down(tree, least_thinned(tree)).worth(tree)
   expect choose(tree).worth(tree) == best_of_all(tree, Crop.fullest(tree), 0)
 }
 
@@ -102,6 +102,27 @@ test "with a spread, apples that all average undersized are thinned for the shar
   chosen = choose(tree)
   expect chosen.worth(tree) > least_thinned(tree).worth(tree)
   expect chosen.worth(tree) == best_of_all(tree, Crop.fullest(tree), 0)
+}
+
+test "a branch keeps its fixed count, and the rest is planned around it" {
+  keep = each(0, 1, 7, 12)
+  tree = Tree(describe([
+    branch("trunk", none, 0.3, List.filled(8, 3)),
+    fixed(branch("leader", "trunk", 0.3, List.filled(6, 4)), keep),
+    branch("side", "trunk", 0.2, List.filled(5, 2)),
+  ]))
+  expect least_thinned(tree).branches.map(own => own.kept) == [16, keep, 10]
+  expect choose(tree).branches[1].kept == keep
+  expect choose(tree).worth(tree) == best_of_all(tree, Crop.fullest(tree), 0)
+}
+
+test "a branch is left crowded, if thinning it would make fixed apples too heavy for their limb" {
+  trunk = branch("trunk", none, 0.6, List.filled(20, 2))
+  strong = fixed(branch("side", "trunk", 0.0, [1, 1, 1]), 3)
+  tree = Tree(describe([trunk, Branch { ..strong, max_load_kg: 0.45 }]))
+  chosen = choose(tree)
+  expect chosen.branches[0].kept > kept([trunk, strong])[0] and chosen.loads[1] <= 450
+  expect chosen.worth(tree) == best_of_all(tree, Crop.fullest(tree), 0) > 0
 }
 
 // The search doesn't promise the very best plan, so this holds it to what it reaches today.
@@ -202,6 +223,8 @@ fn best_of_all(tree: Tree, given: Crop, at: Size) -> i128 {
 
     return given.worth(tree)
   }
+
+  if tree.is_fixed(at) { return best_of_all(tree, given, at + 1) }
 
   var best = i128(0)
   for keep in 0..=crop.capacity(tree, at) {

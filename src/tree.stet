@@ -184,6 +184,9 @@ pub fn Tree.new(description: Description) -> Tree {
   }
 }
 
+// Whether the manager has settled how many apples this branch keeps.
+pub fn Tree.is_fixed(self, at: Size) -> Bool { @branches[at].keep is not none }
+
 // A branch can only grow from one that's listed before it, which rules out loops.
 fn find_parents(branches: [Branch]) -> List<Size> {
   claim if succeeds { are_parents_of(branches, result) }
