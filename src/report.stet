@@ -171,12 +171,15 @@ fn tray_row(tree: Tree, name: Str, bin: Bin, packed: Grams) -> Row {
 }
 
 fn verdict(tree: Tree, chosen: Crop, least: Crop) -> Text {
+  is_any_fixed = tree.branches.any(branch => branch.keep is not none)
   if chosen.worth(tree) == 0 {
-    return "No thinning was found that makes this crop worth anything.\n"
+    opening = if is_any_fixed { "With the fixed counts, no" } else { "No" }
+    return "{opening} thinning was found that makes this crop worth anything.\n"
   }
 
+  opening = if is_any_fixed { "With the fixed counts, and the rest thinned" } else { "Thinned" }
   value = packing.dollars(tree, least.worth(tree))
-  "Thinned only to the cluster maximum and the limbs' limits, it would be worth ${value}.\n"
+  "{opening} only to the cluster maximum and the limbs' limits, it would be worth ${value}.\n"
 }
 
 // A heading, the grades from the largest down, and the totals.
