@@ -62,6 +62,9 @@
 - The largest grade has no upper end. To mark down oversized fruit, add a grade at a lower price.
 - What the limits demand is found by pulling an overloaded limb's smallest apples, and then putting
   apples back wherever there's room. Neither touches a branch with a `keep`.
+- If that leaves a limb overloaded by fixed apples, other thinnings are tried. The first that the
+  limbs can bear, with apples put back wherever there's room, is then the lightly thinned crop. If
+  none is found, the description is refused, naming a limb that's over its limit.
 - Thinning one branch makes the apples on the others heavier. So the plan may leave a branch
   crowded, and earn less, to hold a limb with a fixed count within its limit.
 - With any `keep`, even a 0 on a branch that has no apples, the line after the grades' table begins

@@ -79,6 +79,18 @@ pub fn can_bear(tree: Tree, current: Crop) -> Bool {
   outermost_overloaded(tree, current) is none
 }
 
+// Returns the milligrams by which the heavy loads are over their limits, all told.
+pub fn excess(tree: Tree, current: Crop) -> Int {
+  proved require is_crop_of(tree, current)
+
+  var total = 0
+  for limb, load in heavy.loads(tree, current) {
+    total += max(load.units - tree.branches[limb].max_load_kg.units * 1_000, 0)
+  }
+
+  total
+}
+
 // Outer limbs go first, since lightening one also lightens those that carry it.
 fn outermost_overloaded(tree: Tree, current: Crop) -> Size? {
   proved require is_crop_of(tree, current)

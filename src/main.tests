@@ -2,6 +2,7 @@
 import json
 import server/scenarios { CommandResult, run_command, start_command }
 import ./audit
+import ./crop
 import ./grades { Grade }
 import ./orchard { branch, fixed, with_spread }
 import ./sizes { SizeSpread }
@@ -56,6 +57,25 @@ test "with a spread of sizes, any printed plan has room for its heavy loads" (
     result = run_command("-", input: json.encode(described))
     expect result.exit_code == 0 and result.stderr == ""
     expect audit.check(described, result.stdout).is_borne
+  })
+}
+
+test "any fixed counts are kept and break no limb, or are refused since no thinning can bear them" (
+  seed: u32,
+  keeps_seed: u32,
+  spread: SizeSpread,
+) with scenarios {
+  described = orchard.with_any_keeps(with_spread(orchard.varied(seed), spread), keeps_seed)
+  sample = tree.Tree(described)
+  with_tool(() => {
+    result = run_command("-", input: json.encode(described))
+    if orchard.can_ever_bear(sample, crop.Crop.fullest(sample)) {
+      expect result.exit_code == 0 and result.stderr == ""
+      expect audit.check(described, result.stdout).is_borne
+    } else {
+      expect result.exit_code == 1 and result.stdout == ""
+      expect result.stderr.ends_with("within its max_load_kg\n")
+    }
   })
 }
 

@@ -8,7 +8,8 @@ const trials_per_apple = 500
 const max_trials = 20_000
 const usual_reach = 6  // the most apples that a small change puts back or pulls
 const crowded_starts = 6
-const crowded_share = 5  // Each crowded start gets a fifth of the trials.
+const crowded_share = 5    // Each crowded start gets a fifth of the trials.
+const overload_share = 10  // At first, a step may add a tenth of an apple to the overload.
 
 // Returns the crop if apples are only pulled for the fixed counts, the cluster maximum and the
 // limbs' strength. Fails if it finds no way for the limbs to bear the fixed counts.
@@ -21,8 +22,11 @@ pub fn least_thinned(tree: Tree) -> Crop {
     every at in 0..tree.branches.size { not has_room(tree, result, at) }
   }
 
+  var current = limbs.lighten(tree, Crop.fullest(tree)) catch _ {
+    limbs.lighten(tree, least_overloaded(tree))
+  }
+
   // The last apple that's pulled off a limb may leave room for smaller ones that went before it.
-  var current = limbs.lighten(tree, Crop.fullest(tree))
   loop {
     decreases pulled_count(current)
 
@@ -42,6 +46,37 @@ pub fn least_thinned(tree: Tree) -> Crop {
 
     if not has_changed { return current }
   }
+}
+
+// Fixed apples grow heavier as others are pulled, so whether their limb can bear them may depend on
+// which others go. This wanders among nearby crops until it meets one that the tree can bear, or
+// else returns the nearest. A step may add to the overload, by a slack that shrinks to nothing.
+fn least_overloaded(tree: Tree) -> Crop {
+  claim is_crop_of(tree, result)
+
+  var current = Crop.fullest(tree), current_excess = limbs.excess(tree, current)
+  open = open_branches(tree)
+  if open.is_empty() { return current }
+
+  var best = current, best_excess = current_excess, rng = random.new(0)
+  apple_weight = current.loads[0].units / current.branches.sum(branch => branch.kept)
+  for left in reverse 0..max_trials {
+    candidate = change_a_few(tree, current, open, edit rng)
+    if limbs.can_bear(tree, candidate) { return candidate }
+
+    excess = limbs.excess(tree, candidate)
+    if excess < best_excess {
+      best = candidate
+      best_excess = excess
+    }
+
+    if excess <= current_excess + apple_weight / overload_share * left / max_trials {
+      current = candidate
+      current_excess = excess
+    }
+  }
+
+  best
 }
 
 // Whether a branch could keep one more apple, within the cluster maximum and every limb's limit.
@@ -177,31 +212,16 @@ fn rearrange(tree: Tree, start: Crop, order: Order, trials: Int, edit rng: rando
   claim is_borne(tree, result)
   claim worth_of(tree, result) > worth_of(tree, start) or result == start
 
-  var fruiting = List<Size>()
-  for at in 0..tree.branches.size {
-    if crop.capacity(tree, at) > 0 and not tree.is_fixed(at) { fruiting.push(at) }
-  }
-
-  if fruiting.size < 2 { return start }
+  open = open_branches(tree)
+  if open.size < 2 { return start }
 
   var current = copy start, best = copy start, best_worth = start.worth(tree)
   apple_worth = best_worth / max(start.branches.sum(branch => branch.kept), 1)
   for left in reverse 0..trials {
     invariant best_worth == worth_of(tree, best)
 
-    var candidate = copy current
-    for _ in 0..rng.between(1, 3) {
-      at = fruiting[rng.below(fruiting.size)]
-      kept = candidate.branches[at].kept
-      most = crop.capacity(tree, at)
-
-      // A jump to any count is rare, since it can take that many pulls to lighten the tree again.
-      reach = if rng.below(most) == 0 { most } else { rng.between(1, usual_reach) }
-      keep = rng.between(max(kept - reach, 0), min(kept + reach, most))
-      if keep != kept { candidate = candidate.keeping(tree, at, keep) }
-    }
-
-    candidate = limbs.lighten(tree, candidate, order) catch _ { continue }
+    changed = change_a_few(tree, current, open, edit rng)
+    candidate = limbs.lighten(tree, changed, order) catch _ { continue }
     worth = candidate.worth(tree)
     if worth > best_worth {
       best = candidate
@@ -212,6 +232,39 @@ fn rearrange(tree: Tree, start: Crop, order: Order, trials: Int, edit rng: rando
   }
 
   best
+}
+
+// Returns the branches whose counts the search may change.
+fn open_branches(tree: Tree) -> List<Size> {
+  claim every at in result { at < tree.branches.size and not tree.is_fixed(at) }
+
+  var open = List<Size>()
+  for at in 0..tree.branches.size {
+    if crop.capacity(tree, at) > 0 and not tree.is_fixed(at) { open.push(at) }
+  }
+
+  open
+}
+
+// Returns a nearby crop, with new counts on up to three of the `open` branches.
+fn change_a_few(tree: Tree, current: Crop, open: [Size], edit rng: random.Rng) -> Crop {
+  proved require is_crop_of(tree, current)
+  proved require every at in open { at < tree.branches.size and not tree.is_fixed(at) }
+  claim is_crop_of(tree, result)
+
+  var changed = copy current
+  for _ in 0..rng.between(1, 3) {
+    at = open[rng.below(open.size)]
+    kept = changed.branches[at].kept
+    most = crop.capacity(tree, at)
+
+    // A jump to any count is rare, since it can take that many pulls to lighten the tree again.
+    reach = if rng.below(most) == 0 { most } else { rng.between(1, usual_reach) }
+    keep = rng.between(max(kept - reach, 0), min(kept + reach, most))
+    if keep != kept { changed = changed.keeping(tree, at, keep) }
+  }
+
+  changed
 }
 
 // Tries every count on one branch, and lightens whichever limbs that overloads. The fullest goes

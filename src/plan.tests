@@ -1,5 +1,6 @@
 import random
 import ./grades { Dollars, Grade, Grams }
+import ./heavy
 import ./model
 import ./orchard { DrawnTree, branch, describe, fixed, with_spread }
 import ./sizes { SizeSpread }
@@ -123,6 +124,49 @@ test "a branch is left crowded, if thinning it would make fixed apples too heavy
   chosen = choose(tree)
   expect chosen.branches[0].kept > kept([trunk, strong])[0] and chosen.loads[1] <= 450
   expect chosen.worth(tree) == best_of_all(tree, Crop.fullest(tree), 0) > 0
+}
+
+test "larger apples are pulled, if pulling the smallest would overload a limb with fixed ones" {
+  // The near branch's apples are the smallest, and they're all that holds the weak tip's back.
+  tree = Tree(describe([
+    branch("trunk", none, 0.0, [], 2.5),
+    Branch { ..branch("near", "trunk", 0.2, List.filled(8, 1)), diameter_mm: 0.001 },
+    fixed(branch("tip", "near", 0.0, [1, 1], 0.18), 2),
+    branch("far", "trunk", 3.0, List.filled(10, 1)),
+  ]))
+  expect limbs.lighten(tree, Crop.fullest(tree)) fails limbs.Overloaded { limb: 2 }
+  expect least_thinned(tree).branches.map(own => own.kept) == [0, 8, 2, 6]
+  expect choose(tree).worth(tree) == best_of_all(tree, Crop.fullest(tree), 0)
+}
+
+// The search doesn't promise to find a crop that can be borne, so this holds it to what it does
+// today.
+test "on 2,000 small trees that can barely bear their fixed counts, none is refused" {
+  set_time_limit(120s)
+  for seed in u32(0)..2_000 { expect least_thinned(barely_borne(seed)) succeeds }
+}
+
+test "on 60 of those, the plans come close to the best that have the fixed counts" {
+  set_time_limit(120s)
+  tree = barely_borne(u32(each(0..60)))
+  (worth, best) = (choose(tree).worth(tree), best_of_all(tree, Crop.fullest(tree), 0))
+  expect best * 97 <= worth * 100 <= best * 100
+}
+
+// Draws a thinning, fixes some of its counts, and gives most limbs a limit that it only just meets.
+fn barely_borne(seed: u32) -> Tree {
+  var described = with_spread(orchard.varied(seed), if seed % 2 == 0 { 0 } else { 0.2 })
+  var rng = random.new(Int(seed) + 1)
+  unfixed = Tree(described)
+  known = orchard.any_thinning(unfixed, u32(rng.below(1_000_000)))
+  for at, load in heavy.loads(unfixed, known) {
+    edit own = described.branches[at]
+    if rng.chance(0.4) { own.keep = tree.FixedCount(known.branches[at].kept) }
+    spare_grams = if rng.chance(0.7) { rng.between(1, 10) } else { 9_000 }
+    own.max_load_kg = tree.Kilograms.units(load.units / 1_000 + spare_grams)
+  }
+
+  Tree(described)
 }
 
 // The search doesn't promise the very best plan, so this holds it to what it reaches today.
