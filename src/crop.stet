@@ -104,6 +104,10 @@ pub spec fn is_on(parents: [Size], at: Int, limb: Int) -> Bool {
 
 pub spec fn apple_count(crop: Crop) -> Int { crop.branches.sum(branch => branch.kept) }
 
+pub spec fn is_bare(branch: BranchCrop) -> Bool {
+  every cluster in branch.clusters { cluster.kept == 0 }
+}
+
 pub spec fn milligrams(branch: BranchCrop) -> Int {
   branch.clusters.sum(cluster => cluster.kept * cluster.apple.units)
 }
@@ -246,7 +250,7 @@ pub fn BranchCrop.weight(self) -> Grams {
 }
 
 pub fn BranchCrop.smallest_apple(self) -> Grams? {
-  claim if result is none { milligrams(self) == 0 }
+  claim if result is none { is_bare(self) }
 
   fullest = try @clusters.max_by(cluster => cluster.kept)
   if fullest.kept == 0 { none } else { fullest.apple }

@@ -1,4 +1,6 @@
 // Keeps each limb's heavy load within the weight that it can bear.
+part proofs/bare
+
 import ./crop { Crop, apple_count, is_crop_of }
 import ./grades { Grams }
 import ./heavy
@@ -43,6 +45,12 @@ pub spec fn carries_fixed_apples(tree: Tree, limb: Int) -> Bool {
   }
 }
 
+spec fn has_only_fixed_apples(tree: Tree, current: Crop, limb: Int) -> Bool {
+  every at, own in current.branches {
+    not crop.is_on(tree.parents, at, limb) or tree.is_fixed(at) or crop.is_bare(own)
+  }
+}
+
 // Which branch loses an apple next. Pulling the smallest evens out the sizes, and pulling the
 // largest crowds the crop onto a few branches, where it stays small.
 pub type Order = smallest_first | largest_first
@@ -59,6 +67,8 @@ pub fn lighten(tree: Tree, take start: Crop, order: Order = :smallest_first) -> 
     is_borne(tree, result) and apple_count(result) <= apple_count(old start)
   }
 
+  claim if fails Overloaded { limb } { carries_fixed_apples(tree, limb) }
+
   // A crop that the tree can bear is left alone.
   claim if is_borne(tree, old start) { succeeds and result == old start }
 
@@ -66,7 +76,10 @@ pub fn lighten(tree: Tree, take start: Crop, order: Order = :smallest_first) -> 
   while outermost_overloaded(tree, current) is some(limb) {
     decreases apple_count(current)
 
-    current = pull_one(tree, current, limb, order) else fail Overloaded { limb }
+    current = pull_one(tree, current, limb, order) else {
+      proof bare_limb_has_no_load(tree, current, limb)
+      fail Overloaded { limb }
+    }
   }
 
   current
@@ -117,12 +130,7 @@ pub fn pull_one(tree: Tree, current: Crop, limb: Size, order: Order) -> Crop? {
     is_crop_of(tree, next) and 0 <= apple_count(next) == apple_count(current) - 1
   }
 
-  // So an overloaded limb always has an apple to pull, unless it carries fixed ones.
-  claim if result is none and limb < tree.branches.size and not carries_fixed_apples(tree, limb) {
-    current.loads[limb] == 0
-  } by {
-    crop.load_is_all_fruit(tree, current.branches, current.loads, limb)
-  }
+  claim if result is none { has_only_fixed_apples(tree, current, limb) }
 
   var is_on_limb = List.filled(tree.branches.size, false), chosen: (Grams, Size)? = none
   for at in limb..tree.branches.size {
@@ -132,7 +140,7 @@ pub fn pull_one(tree: Tree, current: Crop, limb: Size, order: Order) -> Crop? {
 
     invariant if chosen is none {
       every done in 0..min(at, is_on_limb.size) {
-        not is_on_limb[done] or tree.is_fixed(done) or crop.milligrams(current.branches[done]) == 0
+        not is_on_limb[done] or tree.is_fixed(done) or crop.is_bare(current.branches[done])
       }
     }
 

@@ -14,8 +14,14 @@ const overload_share = 10  // At first, a step may add a tenth of an apple to th
 // Returns the crop if apples are only pulled for the fixed counts, the cluster maximum and the
 // limbs' strength. Fails if it finds no way for the limbs to bear the fixed counts.
 pub fn least_thinned(tree: Tree) -> Crop {
-  claim if succeeds { is_borne(tree, result) }
+  claim if succeeds {
+    is_borne(tree, result) and crop.has_fixed_counts(tree, result.branches)
+  }
+
   claim if is_borne(tree, Crop.fullest(tree)) { succeeds and result == Crop.fullest(tree) }
+
+  // It only fails for a limb with fixed apples, so never for a tree that has none.
+  claim if fails limbs.Overloaded { limb } { limbs.carries_fixed_apples(tree, limb) }
 
   // No apple is pulled that the limbs have room for.
   claim if succeeds {
@@ -82,7 +88,7 @@ fn least_overloaded(tree: Tree) -> Crop {
 // Whether a branch could keep one more apple, within the cluster maximum and every limb's limit.
 spec fn has_room(tree: Tree, current: Crop, at: Size) -> Bool {
   kept = current.branches[at].kept
-  not tree.is_fixed(at)
+  tree.branches[at].keep is none
     and kept < crop.capacity(tree, at)
     and is_borne(tree, current.keeping(tree, at, kept + 1))
 }
@@ -122,7 +128,9 @@ pub fn choose(tree: Tree) -> Crop {
   // No other count on any one branch that isn't fixed would be worth more, if the tree could bear
   // it.
   claim if succeeds {
-    every at in 0..tree.branches.size { tree.is_fixed(at) or has_best_count(tree, result, at) }
+    every at, branch in tree.branches {
+      branch.keep is not none or has_best_count(tree, result, at)
+    }
   }
 
   var best = best_of_all_starts(tree, least_thinned(tree))

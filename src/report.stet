@@ -46,6 +46,13 @@ fn work_rows(tree: Tree, chosen: Crop) -> List<Row> {
     tells_work(result[at + 1], branch, chosen.branches[at], side_branches.have_fruit(tree, at))
   }
 
+  // A manager who fixed a branch's count reads that count in its row.
+  claim every at, branch in tree.branches {
+    if branch.keep is some(count) {
+      result[at + 1] is [_, _, keep, _, _] and parsed_int(keep) == count
+    }
+  }
+
   claim result.last() is some([_, apples, keep, pull])
     and parsed_int(apples) == tree.branches.sum(branch => branch.clusters.sum())
     and parsed_int(keep) == chosen.branches.sum(own => own.kept)
