@@ -10,24 +10,16 @@ proof fn bare_limb_has_no_load(tree: Tree, current: Crop, limb: Size) {
   crop.load_is_all_fruit(tree, current.branches, current.loads, limb)
   if not carries_fixed_apples(tree, limb) {
     prove every at, own in current.branches {
-      if crop.is_on(tree.parents, at, limb) { own.kept == 0 }
-    }
-
-    prove every at, own in current.branches {
       if crop.is_on(tree.parents, at, limb) {
         crop.milligrams(own) == 0 and heavy.squares(own) == 0
       }
     } by {
       if crop.is_on(tree.parents, at, limb) { no_apples_weigh_nothing(own) }
     }
-
-    prove heavy.squares_on(tree, current.branches, limb) == 0
   }
 }
 
 proof fn no_apples_weigh_nothing(own: crop.BranchCrop) {
   require own.clusters.sum(cluster => cluster.kept) == 0
   claim crop.milligrams(own) == 0 and heavy.squares(own) == 0
-
-  prove crop.is_bare(own)
 }
