@@ -875,6 +875,25 @@ test "any figures that are in range get a plan" (
     .contains("Whole tree")
 }
 
+test "with figures at the ends of their ranges, a count that's fixed at a plan's is kept" (
+  growth: tree.Growth,
+  trunk: tree.Branch,
+  limb: tree.Branch,
+) {
+  var described = Description { ..orchard.describe([trunk, limb]), growth }
+  for at, edit own in described.branches {
+    own.name = "b{at}"
+    own.grows_from = if at == 0 { none } else { "b0" }
+    own.clusters.truncate(2)
+    own.keep = none
+  }
+
+  at = each(0, 1)
+  keep = plan.choose(tree.Tree(described)).branches[at].kept
+  described.branches[at].keep = FixedCount(keep)
+  expect plan.choose(tree.Tree(described)).branches[at].kept == keep
+}
+
 test "a reader that goes away ends the tool with 141" with scenarios {
   with_tool(() => {
     process = start_command("tree.json")

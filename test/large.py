@@ -39,6 +39,7 @@ def check(example, branches, **changes):
         start, keep, pull = map(int, work_row[1:4])
         assert keep + pull == start == sum(given["clusters"]), work_row
         assert keep <= sum(min(size, tree["max_per_cluster"]) for size in given["clusters"]), work_row
+        assert keep == given.get("keep", keep), work_row
         assert len(size_row) == 5 + has_spread, size_row
         assert float(size_row[3]) <= float(size_row[-2]) <= given["max_load_kg"], size_row
 
@@ -84,3 +85,9 @@ check(
     grades=[{"name": f"g{at}", "from_grams": 85 + 15 * at, "price_per_tray": 10 + 2 * at} for at in range(12)],
     trees=1_000_000,
 )
+
+# A weak bush of 100 branches, with a third of its counts fixed.
+bush = [branch(at, rng.randrange(at // 3 + 1), 8, 1.5 if at > 33 else 130 // (at + 1)) for at in range(100)]
+for given in bush[::3]:
+    given["keep"] = rng.randint(0, 5)
+check("young-tree.json", bush)
