@@ -1,9 +1,9 @@
 # Notes
 
 ## Open questions
-- Should a `keep` be able to overrule the cluster maximum or a limb's limit? The ticket says that the
-  branch keeps that many, but doesn't lift rules 2 and 3. So a `keep` that can't be met within them
-  is refused, with exit code 1. To leave more fruit, raise `max_per_cluster` or `max_load_kg`.
+- Should a `keep` be able to overrule the cluster maximum or a limb's limit? The ticket says that
+  the branch keeps that many, but doesn't lift rules 2 and 3. So a `keep` that can't be met within
+  them is refused, with exit code 1. To leave more fruit, raise `max_per_cluster` or `max_load_kg`.
 
 ## Decided by the owner
 - The spread stays even. Doubles rub and shelter pests, so they aren't wanted on a branch that has

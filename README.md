@@ -56,6 +56,18 @@ defaults below, are only plausible, so use your own. A field with no default is 
 | `sunlight` | its share of full sun, from 0 to 1 | 1 |
 | `max_load_kg` | the fruit that it can bear at harvest, **with** that of its side branches | |
 | `clusters` | the number of apples in each of its own clusters | `[]` |
+| `keep` | the apples to keep on its own clusters, without its side branches: a whole number from 0 up | the plan chooses |
+
+## Fixing a branch's count
+Give a branch a `keep` to settle it yourself, such as 0 to strip a young leader. It keeps that many,
+spread evenly, even if another count would earn more, and the other branches are planned around it.
+The lightly thinned crop has the fixed counts too, and the line on it says so.
+
+A `keep` doesn't overrule the limits. It's refused, naming the branch, if it's more than the branch
+starts with or than `max_per_cluster` allows. Fixed counts are also refused if no thinning is found
+in which the limbs can bear them, and the message names a limb that's over its `max_load_kg`.
+Thinning one branch makes the apples on the others heavier, so the plan may leave some branches
+crowded to keep a fixed one within its limit.
 
 ## Sizes, heavy loads and the block
 An apple's predicted weight is an average. With a `size_spread`, its real weight follows a normal
@@ -80,8 +92,9 @@ fuller pools to emptier ones. The steady levels set each apple's weight (src/sug
 The search (src/plan.stet) pulls the smallest apple again and again, and takes the best crop on the
 way. Then it tries changing several branches at once, from that crop and from some that are crowded
 onto a few branches, which can pay if large fruit is marked down. Last, it tries every count on each
-branch. A tree always gets the same plan. One of 100 branches takes about a second, and one of 3,000
-a minute or two. Weak limbs can make that a few times as long, and a spread adds up to about half.
+branch. It never changes a fixed count. A tree always gets the same plan. One of 100 branches takes
+about a second, and one of 3,000 a minute or two. Weak limbs can make that a few times as long, and
+a spread adds up to about half.
 
 ## What's proved, and what's tested
 The proofs cover every run that ends in a plan. They don't show that a run never panics.
@@ -90,11 +103,15 @@ The proofs cover every run that ends in a plan. They don't show that a run never
 - It has the figures that were described, and each branch is linked to the one that it names.
 - Each grade has a name of its own, which isn't blank or "undersized". An invisible character
   counts as part of a name, so two names can still look alike (see NOTES.md).
-- It's accepted if its grades have such names and start at different weights, and its branches have
-  names of their own and form one tree, listed from the trunk out.
+- No `keep` is more than its branch's clusters can hold, within the grower's maximum.
+- It's accepted if its grades have such names and start at different weights, its branches have
+  names of their own and form one tree, listed from the trunk out, and each `keep` is within that
+  bound. It can then only be refused for the load on a limb that has a `keep` above 0, on it or
+  beyond it.
 
 **Proved of the chosen plan:**
 - On every branch, the apples kept and pulled add up exactly to the starting count.
+- A branch with a `keep` keeps exactly that many apples, and its row's Keep cell says so.
 - No cluster keeps more than the grower's maximum, or more apples than it has.
 - The spread is even: no cluster keeps two more than another, unless that one keeps all that it has.
 - Each apple's weight is the one that the model gives for this plan's counts on the whole tree. That
@@ -105,9 +122,10 @@ The proofs cover every run that ends in a plan. They don't show that a run never
   one earns nothing. No grade gets any of an apple that's over three standard deviations short of
   it. With no spread, all of an apple is in the largest grade that it reaches, or is undersized.
 - The plan is the lightly thinned one that the report compares it with, or else is worth more.
-  In that crop, every heavy load is within its limit, and no branch has room for one more apple.
-- No other count on any one branch, spread evenly over its clusters, is both bearable and worth
-  more. An uneven spread can be worth much more (see NOTES.md).
+  That crop has the fixed counts, every heavy load in it is within its limit, and no branch without
+  a `keep` has room for one more apple.
+- No other count on any one branch without a `keep`, spread evenly over its clusters, is both
+  bearable and worth more. An uneven spread can be worth much more (see NOTES.md).
 - The search ends.
 
 **Proved of the report:**
@@ -144,13 +162,17 @@ The proofs cover every run that ends in a plan. They don't show that a run never
   line on the lightly thinned crop, and joining the rows into one report, with the block for the
   given number of trees. On generated trees, a simulated worker follows the printed words, and every
   cell is worked out again from what that leaves (src/audit.tests).
-- That the lightly thinned crop is found by pulling the smallest apples first. Pulling larger ones
-  could meet the limits with fewer pulls.
+- That the lightly thinned crop is found by pulling the smallest apples first, unless that makes
+  fixed ones too heavy for their limb. Pulling larger ones could meet the limits with fewer pulls.
+- That fixed counts are only refused as too heavy when no thinning can bear them. That search may
+  miss one. It missed none on 2,000 small trees with limits that can only just be met, and on
+  generated trees it agrees with an exhaustive search. It's likelier to miss on a large tree with
+  many limbs within grams of their limits.
 - How near the search comes to the best evenly spread plan, which it may miss. On 100 small trees
   whose prices rise with size, it's within 3% of an exhaustive search on each, and within 0.3% on
-  average, as it is on 30 with a spread. On 40 larger ones with a markdown for oversized fruit, it's
-  at most 3% behind a known plan. With such prices and weak limbs, it can still miss by far more
-  (see NOTES.md).
+  average, as it is on 30 with a spread. It's within 3% on 60 with fixed counts and tight limits. On
+  40 larger ones with a markdown for oversized fruit, it's at most 3% behind a known plan. With such
+  prices and weak limbs, it can still miss by far more (see NOTES.md).
 
 **Checked on every run:** that the sugar levels settle, and that no apple shrinks or passes full
 size. Otherwise the program stops, and prints no plan.
