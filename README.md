@@ -97,17 +97,19 @@ about a second, and one of 3,000 a minute or two. Weak limbs can make that a few
 a spread adds up to about half.
 
 ## What's proved, and what's tested
-The proofs cover every run that ends in a plan. They don't show that a run never panics.
+The proofs cover every run that ends in a plan. They don't show that a run never panics, or that the
+plan is the most valuable one. Every weight below is a prediction, so the real harvest can differ.
 
 **Proved of the tree,** once its JSON has been read:
 - It has the figures that were described, and each branch is linked to the one that it names.
 - Each grade has a name of its own, which isn't blank or "undersized". An invisible character
   counts as part of a name, so two names can still look alike (see NOTES.md).
 - No `keep` is more than its branch's clusters can hold, within the grower's maximum.
-- It's accepted if its grades have such names and start at different weights, its branches have
-  names of their own and form one tree, listed from the trunk out, and each `keep` is within that
-  bound. It can then only be refused for the load on a limb that has a `keep` above 0, on it or
-  beyond it.
+- It's accepted if its grades and each `keep` meet those rules, no two grades start at the same
+  weight, and its branches have names of their own and form one tree, listed from the trunk out.
+- The search finds a plan for any accepted tree that has no `keep` above 0. When it gives up, the
+  limb that it names carries such a `keep`. That it's right to give up is only tested, and the limb
+  may not be the one at fault (see REVIEWS.md).
 
 **Proved of the chosen plan:**
 - On every branch, the apples kept and pulled add up exactly to the starting count.
@@ -121,14 +123,14 @@ The proofs cover every run that ends in a plan. They don't show that a run never
 - An apple is valued by its shares. Each is paid by weight at its grade's price, and the undersized
   one earns nothing. No grade gets any of an apple that's over three standard deviations short of
   it. With no spread, all of an apple is in the largest grade that it reaches, or is undersized.
-- The plan is the lightly thinned one that the report compares it with, or else is worth more.
+- The plan is either the lightly thinned crop that the report compares it with, or is worth more.
   That crop has the fixed counts, every heavy load in it is within its limit, and no branch without
   a `keep` has room for one more apple.
-- No other count on any one branch without a `keep`, spread evenly over its clusters, is both
-  bearable and worth more. An uneven spread can be worth much more (see NOTES.md).
+- Changing the count on just one branch that has no `keep` can't earn more within the limits.
+  Changing several at once can earn much more (see below), and so can an uneven spread (NOTES.md).
 - The search ends.
 
-**Proved of the report:**
+**Proved of the report's rows,** though putting them together into the report is only tested:
 - Each branch's instruction can be obeyed. Whichever clusters the worker chooses, it leaves the
   planned number of apples, and the planned numbers of singles, doubles and so on. This is proved of
   the kind of instruction and its numbers. Putting those into English is only tested.
@@ -137,14 +139,15 @@ The proofs cover every run that ends in a plan. They don't show that a run never
 - Each grade's row counts just that grade's share of each apple. Before rounding, those rows and the
   undersized one add up exactly to the whole tree's apples, weight and value. No share is negative.
 - Undersized fruit fills no trays.
-- The block's trees fill every tray that it promises in a grade, and not one more, going by the one
-  tree's unrounded weight in that grade. Value is those trays times the price, and "Whole block" is
+- The block has as many trays in a grade as its trees would fill completely, if each bore the one
+  tree's predicted weight in that grade. Value is those trays times the price, and "Whole block" is
   the exact sum of the rows.
 - The cells for apples, keep, pull, load, heavy load, limit, weight, trays and value show the plan's
   numbers, in the right row, and to the nearest hundredth if they're rounded. A branch's row has a
   heavy load just when there's a spread.
-- The report is written for the plan that was chosen for the tree that was read. If the command then
-  exits with 0, it has printed all of that report.
+
+**Proved of the command:** the code that writes the report is given the tree that was read, and the
+plan that was chosen for it. If the command then exits with 0, it has printed the whole report.
 
 **Only tested:**
 - The model's weights. On generated trees in which every figure varies, they match a second solver's
@@ -168,11 +171,12 @@ The proofs cover every run that ends in a plan. They don't show that a run never
   miss one. It missed none on 2,000 small trees with limits that can only just be met, and on
   generated trees it agrees with an exhaustive search. It's likelier to miss on a large tree with
   many limbs within grams of their limits.
-- How near the search comes to the best evenly spread plan, which it may miss. On 100 small trees
-  whose prices rise with size, it's within 3% of an exhaustive search on each, and within 0.3% on
-  average, as it is on 30 with a spread. It's within 3% on 60 with fixed counts and tight limits. On
-  40 larger ones with a markdown for oversized fruit, it's at most 3% behind a known plan. With such
-  prices and weak limbs, it can still miss by far more (see NOTES.md).
+- How near the search comes to the best evenly spread plan. **It can earn only about half as much,
+  with no warning.** That's been seen with a `keep` on a weak limb of a heavily cropped tree (see
+  REVIEWS.md), and with weak limbs and a markdown for oversized fruit (see NOTES.md). In the tests,
+  it's within 3% of an exhaustive search on 190 small trees: 100 plain ones, 30 with a spread, and
+  60 with fixed counts and tight limits. On the first two kinds, it's within 0.3% on average. On 40
+  larger trees with a markdown, it's at most 3% behind a known plan.
 
 **Checked on every run:** that the sugar levels settle, and that no apple shrinks or passes full
 size. Otherwise the program stops, and prints no plan.
