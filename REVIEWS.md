@@ -80,3 +80,70 @@ is a small bug, since refusing is right.
 - 20,000 trees with figures at the ends of their ranges. None panicked.
 - Odd values of `keep` and other figures, repeated fields, odd names, a byte order mark, a file
   that's empty, cut short, doubled or linked, and the report piped back in.
+
+## 2027-01-09, a second review, of commit 0c79043
+The code is as it was for the review above, so its two bugs are still open. I found one bug. It's a
+worse form of the first of those, so a fix for that one should be tried on this too.
+
+### 1. With a `keep` on a weak limb, a crop that could pay is left worthless
+**Input.** examples/plain-tree.json with just its two largest grades, and these 24 branches. From
+the project's top:
+
+```python
+import json, subprocess
+
+def branch(name, parent, length, diameter, leaf, limit, clusters=0, keep=None):
+    return dict(name=name, grows_from=parent, length_m=length, diameter_mm=diameter,
+                leaf_m2=leaf, max_load_kg=limit, clusters=[3] * clusters, keep=keep)
+
+def plan(west=None, east=None):
+    tree = json.load(open("examples/plain-tree.json"))
+    tree["grades"] = tree["grades"][2:]  # only fruit from 170 g is sold
+    tree["branches"] = [branch("trunk", None, 0.8, 90, 0, 200)]
+    for side, keep in ("west", west), ("east", east):
+        tree["branches"].append(branch(side, "trunk", 1.2, 20, 0, 100))
+        for n in range(1, 11):
+            tree["branches"].append(branch(f"{side} {n}", side, 0.6, 20, 0.4, 20, 30, keep))
+    tree["branches"].append(branch("tip", "west", 0.5, 12, 0.2, 0.9, 10, keep=10))
+    subprocess.run(["tmp/main", "-"], input=json.dumps(tree), text=True)
+
+plan()                 # only the tip is fixed: $0.00
+plan(west=60, east=8)  # the same tree, with every count fixed: $26.30
+```
+
+**The right answer** is worth $26.30 or more, as the second run shows by the program's own figures.
+With 8 apples on each east lateral, they reach 179 g. The tip keeps its 10, and no limit is close:
+the nearest is the tip's, at 0.76 kg of 0.90.
+
+**What it did.** It left 60 apples of 40 g on every lateral, and said "With the fixed counts, no
+thinning was found that makes this crop worth anything." A manager would take it that the `keep`
+rules out any income, and workers who followed the plan would leave nothing to sell.
+
+Of 719 accepted trees of this shape, 83 were planned at $0.00 though a paying plan was known. They
+were heavily cropped, with no `size_spread`, and sold nothing below 140 g or 170 g. So README.md's
+"it can earn only about half as much" says too little: it can earn nothing.
+
+### Known gaps, for the owner to decide
+- **Bearable counts can be refused on 35 branches,** not just on 100. Take the tree above with all
+  four grades, a `size_spread` of 0.1, a third side like "east", and 25 mm wood for each side. Give
+  each lateral 1.6 m² of leaves and 40 clusters, and the tip a limit of 1.1 kg. It's refused, yet 80
+  on each west lateral and 32 on the others is accepted, at $217.91. The limits have to be that
+  close: with 1.105 kg on the tip, it gets a plan.
+- **A spread can cost more time than README.md's "up to about half".** A tree of 1,000 branches took
+  13 s without one, and 34 s with one. One of 3,000 with a spread and a `keep` on a weak limb hadn't
+  finished when I stopped it at 400 s. Those are far larger than real trees.
+
+### What I tried, and found nothing in
+- A separate model and search, on 1,600 trees with shaded scaffolds, and with the example's grades,
+  one grade, or a juice grade. With no `keep`, no plan was 2% behind, even after I bred 16 more
+  trees to be hard. With one, the worst was 3.6% behind.
+- About 1,800 trees that were built around a bearable plan with crowded or stripped scaffolds, and
+  limits 1% to 20% above its loads. None was refused. They had up to about 80 branches and 2,700
+  clusters, and none took over 4 s. Breeding such trees to be slow reached only 5 s. A few plans
+  with a `keep` on a weak limb fell well short, as in the first review.
+- On 572 trees: following the printed words, working out the block's trays and money again, leaving
+  out `trees`, listing everything in another order, and raising every limit. Only the search's
+  small misses showed: a new order moved the value by up to 4%, and higher limits lost up to 2.6%.
+- Names with macrons, wide letters, line breaks, escapes and direction marks. Thirty odd figures,
+  with the field and line that each refusal names. UTF-16, CRLF, deep nesting, a folder as the file,
+  and a closed input or output.
