@@ -5,6 +5,7 @@ import ./audit
 import ./crop
 import ./grades { Grade }
 import ./orchard { branch, fixed, with_spread }
+import ./scaffolds { laterals, scaffold, tip }
 import ./sizes { SizeSpread }
 import ./tree { Branch, Description, FixedCount }
 
@@ -763,6 +764,160 @@ test "fixed apples that a limb can't bear are refused, even if only their margin
       stderr: "thin: with the fixed counts, no thinning was found that keeps branch \"limb\" "
         + "within its max_load_kg\n",
     }
+  })
+}
+
+test "a scaffold is left crowded to hold a weak tip back, so that the rest can pay" with scenarios {
+  west = [scaffold("west", 20.0, 40, leaf_m2: 0.8, clusters: 50), tip(0.8)]
+  east = [scaffold("east", 20.0, 60)] + laterals("east", 4, 0.28, 30)
+  described = scaffolds.large_fruit_only(scaffolds.describe("Large fruit only", west + east))
+  expect_plan(described, """
+    Thinning plan: Large fruit only
+
+    Branch      Apples  Keep  Pull  What to do
+    trunk            0     0     0  No fruit.
+    west           150    97    53  Leave 2 on each of 47 clusters. Thin the rest to 1. This does not cover its side branches.
+    tip             30    10    20  Thin every cluster to 1.
+    east             0     0     0  No fruit.
+    east 1          90     5    85  Leave 1 on each of 5 clusters. Strip the rest.
+    east 2          90     5    85  Leave 1 on each of 5 clusters. Strip the rest.
+    east 3          90     5    85  Leave 1 on each of 5 clusters. Strip the rest.
+    east 4          90     5    85  Leave 1 on each of 5 clusters. Strip the rest.
+    Whole tree     540   127   413
+
+    Expected at harvest
+
+    Branch  Size (g)  Grade       Load (kg)  Limit (kg)
+    trunk          -  -                9.92      200.00
+    west    58 to 62  undersized       6.48       40.00
+    tip           79  undersized       0.80        0.80
+    east           -  -                3.43       60.00
+    east 1       171  100s             0.86       20.00
+    east 2       171  100s             0.86       20.00
+    east 3       171  100s             0.86       20.00
+    east 4       171  100s             0.86       20.00
+
+    Grade       Apples  Weight (kg)  Trays  Value
+    80s              0         0.00   0.00  $0.00
+    100s            20         3.43   0.19  $6.30
+    undersized     107         6.48   0.00  $0.00
+    Whole tree     127         9.92   0.19  $6.30
+
+    With the fixed counts, and the rest thinned only to the cluster maximum and the limbs' limits, it would be worth $0.00.
+
+    """)
+}
+
+test "beside a weak tip's scaffold, two laterals are thinned into a better grade" with scenarios {
+  west = [scaffold("west", 15.0, 40, leaf_m2: 1.0, clusters: 50), tip(0.8)]
+  east = [scaffold("east", 15.0, 60)] + laterals("east", 2, 0.5, 20, diameter_mm: 12.0)
+  expect_plan(scaffolds.describe("Two laterals", west + east), """
+    Thinning plan: Two laterals
+
+    Branch      Apples  Keep  Pull  What to do
+    trunk            0     0     0  No fruit.
+    west           150   100    50  Thin every cluster to 2. This does not cover its side branches.
+    tip             30    10    20  Thin every cluster to 1.
+    east             0     0     0  No fruit.
+    east 1          60    14    46  Leave 1 on each of 14 clusters. Strip the rest.
+    east 2          60    14    46  Leave 1 on each of 14 clusters. Strip the rest.
+    Whole tree     300   138   162
+
+    Expected at harvest
+
+    Branch  Size (g)  Grade       Load (kg)  Limit (kg)
+    trunk          -  -               10.66      200.00
+    west          58  undersized       6.68       40.00
+    tip           79  undersized       0.80        0.80
+    east           -  -                3.99       60.00
+    east 1       142  120s             1.99       20.00
+    east 2       142  120s             1.99       20.00
+
+    Grade       Apples  Weight (kg)  Trays  Value
+    80s              0         0.00   0.00  $0.00
+    100s             0         0.00   0.00  $0.00
+    120s            28         3.99   0.22  $5.43
+    150s             0         0.00   0.00  $0.00
+    undersized     110         6.68   0.00  $0.00
+    Whole tree     138        10.66   0.22  $5.43
+
+    With the fixed counts, and the rest thinned only to the cluster maximum and the limbs' limits, it would be worth $0.00.
+
+    """)
+}
+
+test "a weak tip's scaffold keeps only as many apples as it takes to hold the tip back"
+    with scenarios {
+  west = [scaffold("west", 20.0, 40, leaf_m2: 1.2, clusters: 50), tip(0.9)]
+  east = [scaffold("east", 20.0, 60)] + laterals("east", 3, 0.5, 30)
+  expect_plan(scaffolds.describe("Three laterals", west + east), """
+    Thinning plan: Three laterals
+
+    Branch      Apples  Keep  Pull  What to do
+    trunk            0     0     0  No fruit.
+    west           150    86    64  Leave 2 on each of 36 clusters. Thin the rest to 1. This does not cover its side branches.
+    tip             30    10    20  Thin every cluster to 1.
+    east             0     0     0  No fruit.
+    east 1          90    10    80  Leave 1 on each of 10 clusters. Strip the rest.
+    east 2          90    10    80  Leave 1 on each of 10 clusters. Strip the rest.
+    east 3          90    10    80  Leave 1 on each of 10 clusters. Strip the rest.
+    Whole tree     450   126   324
+
+    Expected at harvest
+
+    Branch  Size (g)  Grade       Load (kg)  Limit (kg)
+    trunk          -  -               12.95      200.00
+    west    79 to 85  undersized       7.82       40.00
+    tip           89  undersized       0.90        0.90
+    east           -  -                5.13       60.00
+    east 1       170  100s             1.71       20.00
+    east 2       170  100s             1.71       20.00
+    east 3       170  100s             1.71       20.00
+
+    Grade       Apples  Weight (kg)  Trays  Value
+    80s              0         0.00   0.00  $0.00
+    100s            30         5.13   0.28  $9.40
+    120s             0         0.00   0.00  $0.00
+    150s             0         0.00   0.00  $0.00
+    undersized      96         7.82   0.00  $0.00
+    Whole tree     126        12.95   0.28  $9.40
+
+    With the fixed counts, and the rest thinned only to the cluster maximum and the limbs' limits, it would be worth $0.00.
+
+    """)
+}
+
+// Returns what a tree's printed plan is worth, once it has passed the audit.
+fn audited_value(described: Description) -> grades.Dollars {
+  result = run_command("-", input: json.encode(described))
+  expect result.exit_code == 0 and result.stderr == ""
+  harvest = audit.check(described, result.stdout)
+  expect harvest.is_borne
+  grades.Dollars.read(harvest.value.trim_prefix("$")) else panic("a value is in dollars")
+}
+
+test "with ten laterals a side, a crop that can pay around a weak tip isn't called worthless"
+    with scenarios {
+  sides =
+    ["west", "east"].flat_map(side => [scaffold(side, 20.0, 100)] + laterals(side, 10, 0.4, 30))
+  described =
+    scaffolds.large_fruit_only(scaffolds.describe("Ten laterals a side", sides + [tip(0.9)]))
+  with_tool(() => {
+    expect audited_value(scaffolds.with_all_fixed(described, 60, 8)) == 26.30
+    expect audited_value(described) >= 26.30
+  })
+}
+
+test "with four laterals a side, fixing only the tip earns as much as fixing every count"
+    with scenarios {
+  sides = ["west", "east"].flat_map(side => {
+    [scaffold(side, 15.0, 50)] + laterals(side, 4, 0.6, 40, max_load_kg: 10)
+  })
+
+  described = scaffolds.describe("Four laterals a side", sides + [tip(0.8)])
+  with_tool(() => {
+    expect audited_value(scaffolds.with_all_fixed(described, 80, 13)) == 16.43
+    expect audited_value(described) >= 16.43
   })
 }
 

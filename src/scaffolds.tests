@@ -1,0 +1,84 @@
+// Heavily cropped trees, whose scaffolds have like laterals, with a fixed count on a weak tip.
+import json
+import ./orchard { fixed }
+import ./tree { Branch, ClusterSize, Description, Load }
+
+const plain: Str = embed "../examples/plain-tree.json"
+
+// Returns a tree with the plain example's figures and grades, and a strong trunk.
+pub fn describe(name: Str, limbs: [Branch]) -> Description {
+  trunk = Branch { name: "trunk", length_m: 0.8, diameter_mm: 90.0, leaf_m2: 0.0, max_load_kg: 200 }
+  Description { ..json.decode<Description>(plain), name, branches: [trunk] + limbs }
+}
+
+// Sells only the fruit from 170 g.
+pub fn large_fruit_only(described: Description) -> Description {
+  Description { ..described, grades: described.grades[2..] }
+}
+
+pub fn scaffold(
+  name: Str,
+  diameter_mm: F64,
+  max_load_kg: Load,
+  leaf_m2: F64 = 0.0,
+  clusters: Size = 0,
+) -> Branch {
+  Branch {
+    name,
+    grows_from: "trunk",
+    length_m: 1.2,
+    diameter_mm,
+    leaf_m2,
+    max_load_kg,
+    clusters: threes(clusters),
+  }
+}
+
+pub fn laterals(
+  side: Str,
+  count: Size,
+  leaf_m2: F64,
+  clusters: Size,
+  diameter_mm: F64 = 20.0,
+  max_load_kg: Load = 20,
+) -> List<Branch> {
+  List.filled_by(count, at => Branch {
+    name: "{side} {at + 1}",
+    grows_from: side,
+    length_m: 0.6,
+    diameter_mm,
+    leaf_m2,
+    max_load_kg,
+    clusters: threes(clusters),
+  })
+}
+
+pub fn tip(max_load_kg: Load) -> Branch {
+  Branch {
+    name: "tip",
+    grows_from: "west",
+    length_m: 0.5,
+    diameter_mm: 12.0,
+    leaf_m2: 0.2,
+    max_load_kg,
+    clusters: threes(10),
+    keep: 10,
+  }
+}
+
+// Fixes the west laterals at one count, and all the other laterals at another.
+pub fn with_all_fixed(
+  take described: Description,
+  west: tree.FixedCount,
+  rest: tree.FixedCount,
+) -> Description {
+  for edit own in described.branches {
+    if own.keep is none and not own.clusters.is_empty() {
+      own = fixed(own, if own.grows_from == "west" { west } else { rest })
+    }
+  }
+
+  described
+}
+
+fn threes(count: Size) -> List<ClusterSize> { List.filled(count, ClusterSize(3)) }
