@@ -3,6 +3,7 @@ import ./grades { Dollars, Grade, Grams }
 import ./heavy
 import ./model
 import ./orchard { DrawnTree, branch, describe, fixed, with_spread }
+import ./scaffolds
 import ./sizes { SizeSpread }
 import ./tree { Branch, Description }
 
@@ -167,6 +168,17 @@ fn barely_borne(seed: u32) -> Tree {
   }
 
   Tree(described)
+}
+
+test "on 40 heavy crops with a weak tip, no plan is far behind the best that has two counts" {
+  set_time_limit(120s)
+  expect_close_to_two_counts(scaffolds.with_weak_tip(each(0..40)))
+}
+
+fn expect_close_to_two_counts(described: Description) {
+  best = scaffolds.best_with_two_counts(described) else panic("it was drawn around such a plan")
+  sample = Tree(described)
+  expect choose(sample).worth(sample) * 100 >= best * 97
 }
 
 // The search doesn't promise the very best plan, so this holds it to what it reaches today.

@@ -1,14 +1,19 @@
 // Heavily cropped trees, whose scaffolds have like laterals, with a fixed count on a weak tip.
 import json
+import random
+import ./crop { Crop }
+import ./grades { Worth }
+import ./heavy
+import ./limbs
 import ./orchard { fixed }
-import ./tree { Branch, ClusterSize, Description, Load }
+import ./tree { Branch, ClusterSize, Description, FixedCount, Kilograms, Load, Tree }
 
 const plain: Str = embed "../examples/plain-tree.json"
 
 // Returns a tree with the plain example's figures and grades, and a strong trunk.
-pub fn describe(name: Str, limbs: [Branch]) -> Description {
+pub fn describe(name: Str, sides: [Branch]) -> Description {
   trunk = Branch { name: "trunk", length_m: 0.8, diameter_mm: 90.0, leaf_m2: 0.0, max_load_kg: 200 }
-  Description { ..json.decode<Description>(plain), name, branches: [trunk] + limbs }
+  Description { ..json.decode<Description>(plain), name, branches: [trunk] + sides }
 }
 
 // Sells only the fruit from 170 g.
@@ -69,8 +74,8 @@ pub fn tip(max_load_kg: Load) -> Branch {
 // Fixes the west laterals at one count, and all the other laterals at another.
 pub fn with_all_fixed(
   take described: Description,
-  west: tree.FixedCount,
-  rest: tree.FixedCount,
+  west: FixedCount,
+  rest: FixedCount,
 ) -> Description {
   for edit own in described.branches {
     if own.keep is none and not own.clusters.is_empty() {
@@ -82,3 +87,49 @@ pub fn with_all_fixed(
 }
 
 fn threes(count: Size) -> List<ClusterSize> { List.filled(count, ClusterSize(3)) }
+
+// Draws two to four scaffolds, with up to ten laterals each. The tip's limit is a little above its
+// load in a drawn plan that crowds its scaffold, so that's a plan which the tree can bear.
+pub fn with_weak_tip(seed: Int) -> Description {
+  var rng = random.new(seed), sides = List<Branch>()
+  (west_clusters, rest_clusters) = (rng.between(15, 40), rng.between(15, 40))
+  for side in ["west", "east", "south", "north"].first_items(rng.between(2, 4)) {
+    clusters = if side == "west" { west_clusters } else { rest_clusters }
+    leaf_m2 = F64(clusters) * (0.008 + 0.025 * rng.float())
+    sides.push(scaffold(side, F64(rng.between(12, 28)), 200))
+    sides.append(laterals(side, Size(rng.between(1, 10)), leaf_m2, Size(clusters)))
+  }
+
+  sides.push(Branch { ..tip(10), grows_from: if rng.chance(0.7) { "west" } else { "west 1" } })
+  var described = describe("Drawn", sides)
+  described.branches[0].max_load_kg = 1_000
+  described.grades = copy described.grades[rng.below(3)..]
+  if rng.chance(0.3) { described.growth.size_spread = 0.1 }
+
+  west = FixedCount(2 * west_clusters - rng.below(west_clusters))
+  known = Tree(with_all_fixed(described, west, FixedCount(rng.between(3, rest_clusters))))
+  loads = heavy.loads(known, Crop.fullest(known))
+  last = loads.size - 1
+  described.branches[last].max_load_kg = Kilograms.units(loads[last].units / 1_000 + rng.between(1, 20))
+  described
+}
+
+// Tries every count on the west laterals with every count on the others, by fixing them all.
+// Returns the most that any such plan is worth, or none if the tree can't bear one.
+pub fn best_with_two_counts(described: Description) -> Worth? {
+  var best: Worth? = none
+  for west in 0..=most_on(described, "west 1") {
+    for rest in 0..=most_on(described, "east 1") {
+      sample = Tree(with_all_fixed(described, FixedCount(west), FixedCount(rest)))
+      planned = Crop.fullest(sample)
+      if limbs.can_bear(sample, planned) { best = max(best else 0, planned.worth(sample)) }
+    }
+  }
+
+  best
+}
+
+fn most_on(described: Description, name: Str) -> Int {
+  lateral = described.branches.first_where(own => own.name == name) else panic("it has that lateral")
+  lateral.clusters.sum(size => min(size, described.max_per_cluster))
+}
