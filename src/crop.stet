@@ -144,6 +144,17 @@ pub fn Crop.fullest(tree: Tree) -> Crop {
   ripen(tree, branches)
 }
 
+// Returns the crop if each branch that isn't fixed keeps its count, or as many as it can.
+pub fn Crop.up_to(tree: Tree, counts: [Int]) -> Crop {
+  claim is_crop_of(tree, result)
+
+  branches = List.filled_by(tree.branches.size, at => {
+    thin(tree, at, tree.branches[at].keep else min(counts[at], capacity(tree, at)))
+  })
+
+  ripen(tree, branches)
+}
+
 // Returns the crop if the branch at `at` keeps `keep` apples, and the others keep what they do now.
 pub fn Crop.keeping(self, tree: Tree, at: Size, keep: Int) -> Crop {
   proved require is_crop_of(tree, self) and at < tree.branches.size and not tree.is_fixed(at)

@@ -105,7 +105,7 @@ pub fn excess(tree: Tree, current: Crop) -> Int {
 }
 
 // Outer limbs go first, since lightening one also lightens those that carry it.
-fn outermost_overloaded(tree: Tree, current: Crop) -> Size? {
+pub fn outermost_overloaded(tree: Tree, current: Crop) -> Size? {
   proved require is_crop_of(tree, current)
 
   has_spread = tree.growth.size_spread > 0
@@ -119,6 +119,23 @@ fn outermost_overloaded(tree: Tree, current: Crop) -> Size? {
   }
 
   none
+}
+
+// Returns, for each branch, whether it's this limb or beyond it.
+pub fn branches_on(tree: Tree, limb: Size) -> List<Bool> {
+  claim result.size == tree.branches.size
+  claim every at, is_on_limb in result { is_on_limb == crop.is_on(tree.parents, at, limb) }
+
+  var is_on_limb = List.filled(tree.branches.size, false)
+  for at in limb..tree.branches.size {
+    invariant every done in 0..is_on_limb.size {
+      is_on_limb[done] == (done < at and crop.is_on(tree.parents, done, limb))
+    }
+
+    is_on_limb[at] = at == limb or is_on_limb[tree.parents[at]]
+  }
+
+  is_on_limb
 }
 
 // Returns the crop with one apple fewer on a limb or on what grows from it, or none if it has only

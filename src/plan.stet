@@ -3,6 +3,7 @@ import random
 import ./crop { Crop, is_crop_of, worth_of }
 import ./limbs { Order, is_borne }
 import ./tree { Tree }
+import ./two_counts
 
 const trials_per_apple = 500
 const max_trials = 20_000
@@ -133,7 +134,22 @@ pub fn choose(tree: Tree) -> Crop {
     }
   }
 
-  var best = best_of_all_starts(tree, least_thinned(tree))
+  best = settle(tree, best_of_all_starts(tree, least_thinned(tree)))
+  rival = two_counts.best(tree) else return best
+  if rival.worth(tree) > best.worth(tree) { settle(tree, rival) } else { best }
+}
+
+// Gives each branch its best count in turn, until none changes.
+fn settle(tree: Tree, take unsettled: Crop) -> Crop {
+  proved require is_borne(tree, unsettled)
+  claim terminates
+  claim is_borne(tree, result)
+  claim worth_of(tree, result) > worth_of(tree, old unsettled) or result == old unsettled
+  claim every at, branch in tree.branches {
+    branch.keep is not none or has_best_count(tree, result, at)
+  }
+
+  var best = unsettled
   loop {
     decreases i128.max_value() - worth_of(tree, best)
 

@@ -110,7 +110,8 @@ pub fn with_weak_tip(seed: Int) -> Description {
   known = Tree(with_all_fixed(described, west, FixedCount(rng.between(3, rest_clusters))))
   loads = heavy.loads(known, Crop.fullest(known))
   last = loads.size - 1
-  described.branches[last].max_load_kg = Kilograms.units(loads[last].units / 1_000 + rng.between(1, 20))
+  described.branches[last].max_load_kg =
+    Kilograms.units(loads[last].units / 1_000 + rng.between(1, 20))
   described
 }
 
@@ -130,6 +131,7 @@ pub fn best_with_two_counts(described: Description) -> Worth? {
 }
 
 fn most_on(described: Description, name: Str) -> Int {
-  lateral = described.branches.first_where(own => own.name == name) else panic("it has that lateral")
+  lateral =
+    described.branches.first_where(own => own.name == name) else panic("it has that lateral")
   lateral.clusters.sum(size => min(size, described.max_per_cluster))
 }

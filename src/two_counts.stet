@@ -1,0 +1,137 @@
+// Searches the plans that give one count to the branches near a fixed one, and another to the rest.
+//
+// Fixed apples on a weak limb are held back by crowding the branches near them, and the rest of the
+// tree can then be thinned until it pays. That takes many branches changing together, which a
+// search by small changes seldom finds.
+import arrays
+import ./crop { Crop }
+import ./grades { Worth }
+import ./limbs { is_borne }
+import ./tree { Tree }
+
+// Each halving tries about one new pair of counts, so this is enough for every pair below 100.
+const max_halvings = 10_000
+
+// A limit can leave only a thin strip of plans that pay, so a region that it crosses is searched
+// this many times as finely.
+const edge_weight = 32.0
+
+// Says, for each branch, whether it gets the first count.
+type Group = List<Bool>
+
+// The counts from `low` to `high`, of which just those two have been tried.
+data Span { low: Int, high: Int }
+
+// The pairs of counts for one of the groups. The corners have been tried.
+data Region { group: Size, near: Span, rest: Span, priority: F64 = 0.0 }
+
+data Search {
+  groups: List<Group>,
+  overloaded: Map<(Size, Int, Int), Size?> = Map(),  // the limb, if any, for each pair that's tried
+  regions: Heap<Region> = Heap(),
+  best: Crop? = none,
+  best_worth: Worth = 0,
+}
+
+// Returns the most valuable such crop that's found, or none if the tree could bear none of them or
+// has no `keep`. There may be too many to try, so this keeps halving the coarsest region.
+pub fn best(tree: Tree) -> Crop? {
+  claim terminates
+  claim if result is some(found) { is_borne(tree, found) }
+
+  var search = Search { groups: groups(tree) }
+  for group in 0..search.groups.size {
+    near = all_counts(tree, search.groups[group], true)
+    rest = all_counts(tree, search.groups[group], false)
+    search.add(tree, Region { group, near, rest })
+  }
+
+  for _ in 0..max_halvings {
+    region = search.regions.pop(goes_first) else break
+    for half in region.halves() { search.add(tree, half) }
+  }
+
+  search.best
+}
+
+// Tries a region's corners, and queues it if it has other pairs.
+fn Search.add(edit self, tree: Tree, region: Region) {
+  corners = [
+    @try_pair(tree, region.group, region.near.low, region.rest.low),
+    @try_pair(tree, region.group, region.near.low, region.rest.high),
+    @try_pair(tree, region.group, region.near.high, region.rest.low),
+    @try_pair(tree, region.group, region.near.high, region.rest.high),
+  ]
+  weight = if corners.all(limb => limb == corners[0]) { 1.0 } else { edge_weight }
+  priority = weight * max(region.near.coarseness(), region.rest.coarseness())
+  if priority > 0.0 { @regions.push(Region { ..region, priority }, goes_first) }
+}
+
+// Keeps the crop with these counts if it's the best so far, or returns a limb that it overloads.
+fn Search.try_pair(edit self, tree: Tree, group: Size, near: Int, rest: Int) -> Size? {
+  if @overloaded.get((group, near, rest)) is some(known) { return known }
+
+  candidate = Crop.up_to(tree, @groups[group].map(is_near => if is_near { near } else { rest }))
+  limb = limbs.outermost_overloaded(tree, candidate)
+  @overloaded[(group, near, rest)] = limb
+  if limb is not none { return limb }
+
+  worth = candidate.worth(tree)
+  if @best is none or worth > @best_worth {
+    @best = candidate
+    @best_worth = worth
+  }
+
+  none
+}
+
+fn goes_first(region: Region, other: Region) -> Bool { region.priority > other.priority }
+
+fn Region.halves(self) -> [Region; 2] {
+  if @near.coarseness() > @rest.coarseness() {
+    arrays.map(@near.halves(), near => Region { ..self, near })
+  } else {
+    arrays.map(@rest.halves(), rest => Region { ..self, rest })
+  }
+}
+
+fn Span.halves(self) -> [Span; 2] {
+  middle = (@low + @high) / 2
+  [Span { low: @low, high: middle }, Span { low: middle, high: @high }]
+}
+
+// The untried counts, as a part of the highest. One apple matters more to a branch that has few.
+fn Span.coarseness(self) -> F64 {
+  if @high - @low < 2 { 0.0 } else { F64(@high - @low - 1) / F64(@high) }
+}
+
+// Returns the counts that the branches in a group could keep, or those outside it.
+fn all_counts(tree: Tree, group: Group, is_near: Bool) -> Span {
+  var high = 0
+  for at in 0..tree.branches.size {
+    if group[at] == is_near and not tree.is_fixed(at) { high = max(high, crop.capacity(tree, at)) }
+  }
+
+  Span { low: 0, high }
+}
+
+// A description doesn't say which limbs are scaffolds. So each limb that carries a fixed branch
+// makes a group of all that grows from it, both with its own clusters and without them.
+fn groups(tree: Tree) -> List<Group> {
+  size = tree.branches.size
+  var carries_fixed = List.filled_by(size, at => tree.is_fixed(at))
+  for at in reverse 1..size {
+    if carries_fixed[at] { carries_fixed[tree.parents[at]] = true }
+  }
+
+  is_open = List.filled_by(size, at => not tree.is_fixed(at) and crop.capacity(tree, at) > 0)
+  var found = Set<Group>()
+  for limb in 0..size {
+    if not carries_fixed[limb] { continue }
+    is_on_limb = limbs.branches_on(tree, limb)
+    found.add(List.filled_by(size, at => is_open[at] and is_on_limb[at]))
+    found.add(List.filled_by(size, at => is_open[at] and is_on_limb[at] and at != limb))
+  }
+
+  found.keys().filter(group => group.has(true))
+}

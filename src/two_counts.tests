@@ -1,0 +1,35 @@
+import ./grades { Grade }
+import ./orchard
+import ./scaffolds { laterals, scaffold, tip }
+import ./tree { Branch, FixedCount, Kilograms }
+
+test "a tree with no keep isn't searched" (seed: u32) {
+  expect best(Tree(orchard.varied(seed))) is none
+}
+
+test "a scaffold's own clusters may go with its laterals or with the rest" {
+  west = [scaffold("west", 20.0, 100, clusters: 5)] + laterals("west", 2, 0.1, 5) + [tip(1)]
+  east = [scaffold("east", 20.0, 100)] + laterals("east", 1, 0.1, 5)
+  expect groups(Tree(scaffolds.describe("Own fruit", west + east))) == [
+    [false, true, true, true, false, false, true],
+    [false, true, true, true, false, false, false],
+    [false, false, true, true, false, false, false],
+  ]
+}
+
+test "of a million pairs of counts, the few that pay are found" {
+  sides = ["west", "east"].flat_map(side => {
+    [scaffold(side, 40.0, 100)] + laterals(side, 1, 8.0, 500, max_load_kg: 100)
+  })
+
+  var described = scaffolds.describe("Long laterals", sides + [tip(10)])
+  rest = FixedCount(each(7, 213, 389))
+  known = Crop.fullest(Tree(scaffolds.with_all_fixed(described, 1_000, rest)))
+
+  // One more apple on the east side would be undersized, and thinning far overloads the tip.
+  from_grams = known.branches[4].clusters[0].apple
+  described.grades = [Grade { name: "only", from_grams, price_per_tray: 30 }]
+  described.branches[5].max_load_kg = Kilograms.units(known.loads[5].units / 1_000 + 1)
+  sample = Tree(described)
+  expect best(sample) is some(found) and found.worth(sample) >= known.worth(sample) > 0
+}
