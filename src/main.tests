@@ -921,6 +921,23 @@ test "with four laterals a side, fixing only the tip earns as much as fixing eve
   })
 }
 
+test "with weak tips on two scaffolds, both are left crowded so that a third can pay"
+    with scenarios {
+  sides = ["west", "east", "south"].flat_map(side => {
+    [scaffold(side, 20.0, 100)] + laterals(side, 6, 0.4, 30)
+  })
+
+  tips = [tip(0.8), Branch { ..tip(0.8), name: "second tip", grows_from: "east" }]
+  described = scaffolds.large_fruit_only(scaffolds.describe("Two weak tips", sides + tips))
+  crowded =
+    described.branches.map(own => if own.name.starts_with("east ") { fixed(own, 60) } else { own })
+  with_tool(() => {
+    known = scaffolds.with_all_fixed(Description { ..described, branches: crowded }, 60, 8)
+    expect audited_value(known) == 15.02
+    expect audited_value(described) >= 15.02
+  })
+}
+
 test "a wrong description exits with 1, and prints no plan" with scenarios {
   with_tool(() => {
     expect run_command("-", input: example.replace(`"top"`, `"east"`))

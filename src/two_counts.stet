@@ -116,7 +116,8 @@ fn all_counts(tree: Tree, group: Group, is_near: Bool) -> Span {
 }
 
 // A description doesn't say which limbs are scaffolds. So each limb that carries a fixed branch
-// makes a group of all that grows from it, both with its own clusters and without them.
+// makes a group of all that grows from it, both with its own clusters and without them. Those
+// that grow from the trunk make one together too, in case several have weak limbs.
 fn groups(tree: Tree) -> List<Group> {
   size = tree.branches.size
   var carries_fixed = List.filled_by(size, at => tree.is_fixed(at))
@@ -125,13 +126,17 @@ fn groups(tree: Tree) -> List<Group> {
   }
 
   is_open = List.filled_by(size, at => not tree.is_fixed(at) and crop.capacity(tree, at) > 0)
-  var found = Set<Group>()
+  var found = Set<Group>(), together = List.filled(size, false)
   for limb in 0..size {
     if not carries_fixed[limb] { continue }
     is_on_limb = limbs.branches_on(tree, limb)
     found.add(List.filled_by(size, at => is_open[at] and is_on_limb[at]))
     found.add(List.filled_by(size, at => is_open[at] and is_on_limb[at] and at != limb))
+    if limb > 0 and tree.parents[limb] == 0 {
+      together = List.filled_by(size, at => together[at] or (is_open[at] and is_on_limb[at]))
+    }
   }
 
+  found.add(together)
   found.keys().filter(group => group.has(true))
 }
