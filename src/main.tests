@@ -938,6 +938,19 @@ test "with weak tips on two scaffolds, both are left crowded so that a third can
   })
 }
 
+test "a fixed count isn't refused, though the tip and the trunk can only just bear it together"
+    with scenarios {
+  sides = ["west", "east", "south"].flat_map(side => {
+    [scaffold(side, 25.0, 100)] + laterals(side, 10, 1.6, 40)
+  })
+
+  described = with_spread(scaffolds.describe("Three sides", sides + [tip(1.1)]), 0.1)
+  with_tool(() => {
+    expect audited_value(scaffolds.with_all_fixed(described, 80, 32)) == 217.91
+    expect audited_value(described) >= 217.91
+  })
+}
+
 test "a wrong description exits with 1, and prints no plan" with scenarios {
   with_tool(() => {
     expect run_command("-", input: example.replace(`"top"`, `"east"`))
