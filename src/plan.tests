@@ -175,6 +175,11 @@ test "on 40 heavy crops with a weak tip, no plan is far behind the best that has
   expect_close_to_two_counts(scaffolds.with_weak_tip(each(0..40)))
 }
 
+test "on 30 that a plan with two counts can only just bear, none is refused or far behind" {
+  set_time_limit(120s)
+  expect_close_to_two_counts(scaffolds.with_weak_tip_and_trunk(each(0..30)))
+}
+
 fn expect_close_to_two_counts(described: Description) {
   best = scaffolds.best_with_two_counts(described) else panic("it was drawn around such a plan")
   sample = Tree(described)

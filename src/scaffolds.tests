@@ -88,10 +88,31 @@ pub fn with_all_fixed(
 
 fn threes(count: Size) -> List<ClusterSize> { List.filled(count, ClusterSize(3)) }
 
-// Draws two to four scaffolds, with up to ten laterals each. The tip's limit is a little above its
-// load in a drawn plan that crowds its scaffold, so that's a plan which the tree can bear.
+// The tip's limit is a little above its load in a drawn plan that crowds its scaffold.
 pub fn with_weak_tip(seed: Int) -> Description {
-  var rng = random.new(seed), sides = List<Branch>()
+  var rng = random.new(seed), described = draw(edit rng)
+  most = most_on(described, "west 1")
+  grams = heavy_grams(described, most - rng.below(most / 2), edit rng)
+  last = grams.size - 1
+  described.branches[last].max_load_kg = Kilograms.units(grams[last] + rng.between(1, 20))
+  described
+}
+
+// The tip needs more apples on the tree and the trunk needs fewer, and a drawn plan only just meets
+// both limits.
+pub fn with_weak_tip_and_trunk(seed: Int) -> Description {
+  var rng = random.new(seed), described = draw(edit rng)
+  grams = heavy_grams(described, most_on(described, "west 1") - rng.below(3), edit rng)
+  for limb in [0, grams.size - 1] {
+    described.branches[limb].max_load_kg = Kilograms.units(grams[limb] + 1)
+  }
+
+  described
+}
+
+// Draws two to four scaffolds, with up to ten laterals each. The tip is last, and no limb is weak.
+fn draw(edit rng: random.Rng) -> Description {
+  var sides = List<Branch>()
   (west_clusters, rest_clusters) = (rng.between(15, 40), rng.between(15, 40))
   for side in ["west", "east", "south", "north"].first_items(rng.between(2, 4)) {
     clusters = if side == "west" { west_clusters } else { rest_clusters }
@@ -105,14 +126,14 @@ pub fn with_weak_tip(seed: Int) -> Description {
   described.branches[0].max_load_kg = 1_000
   described.grades = copy described.grades[rng.below(3)..]
   if rng.chance(0.3) { described.growth.size_spread = 0.1 }
-
-  west = FixedCount(2 * west_clusters - rng.below(west_clusters))
-  known = Tree(with_all_fixed(described, west, FixedCount(rng.between(3, rest_clusters))))
-  loads = heavy.loads(known, Crop.fullest(known))
-  last = loads.size - 1
-  described.branches[last].max_load_kg =
-    Kilograms.units(loads[last].units / 1_000 + rng.between(1, 20))
   described
+}
+
+// Returns each limb's heavy load, rounded down, with a drawn count on all but the west laterals.
+fn heavy_grams(described: Description, west: Int, edit rng: random.Rng) -> List<Int> {
+  rest = rng.between(3, most_on(described, "east 1") / 2)
+  known = Tree(with_all_fixed(described, FixedCount(west), FixedCount(rest)))
+  heavy.loads(known, Crop.fullest(known)).map(load => load.units / 1_000)
 }
 
 // Tries every count on the west laterals with every count on the others, by fixing them all.
