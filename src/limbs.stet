@@ -107,6 +107,7 @@ pub fn excess(tree: Tree, current: Crop) -> Int {
 // Outer limbs go first, since lightening one also lightens those that carry it.
 pub fn outermost_overloaded(tree: Tree, current: Crop) -> Size? {
   proved require is_crop_of(tree, current)
+  claim (result is none) == is_borne(tree, current)
 
   has_spread = tree.growth.size_spread > 0
   squared_margins = if has_spread { heavy.squared_margins(tree, current.branches) } else { [] }

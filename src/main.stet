@@ -24,8 +24,8 @@ fn main() -> u8 {
   // The report is of the plan that was chosen for the tree that was read.
   claim before report.write(sample, chosen, least) {
     (any tree.parse returned parsed { identical(parsed, sample) })
-      and chosen == plan.choose(sample)
-      and least == plan.least_thinned(sample)
+      and chosen == plan.choose(sample).best
+      and least == plan.choose(sample).least
   }
 
   // All of it is printed, and nothing else, or the exit code says otherwise.
@@ -41,7 +41,7 @@ fn main() -> u8 {
 
   text = input.utf8() else return report_error(1, "the description isn't UTF-8 text")
   sample = tree.parse(text) catch e { return report_error(1, e.message) }
-  output = report.write(sample, plan.choose(sample), plan.least_thinned(sample)) catch e {
+  planned = plan.choose(sample) catch e {
     name = sample.branches[e.limb].name
     return report_error(
       1,
@@ -49,6 +49,7 @@ fn main() -> u8 {
     )
   }
 
+  output = report.write(sample, planned.best, planned.least)
   io.with_stdout(add => add(output)) catch e {
     return report_error(3, "the output is incomplete: {e}")
   }

@@ -500,7 +500,8 @@ test "the number of trees never changes the plan" (
   spread: SizeSpread,
 ) {
   one = with_spread(orchard.varied(seed), spread)
-  expect plan.choose(tree.Tree(Description { ..one, trees })) == plan.choose(tree.Tree(one))
+  expect plan.choose(tree.Tree(Description { ..one, trees })).best
+    == plan.choose(tree.Tree(one)).best
 }
 
 // A low limb, its tip and a leader, in that order, each with the count that's fixed for it.
@@ -1056,8 +1057,8 @@ test "any figures that are in range get a plan" (
     branches,
   })
 
-  expect report.write(sample, plan.choose(sample), plan.least_thinned(sample))
-    .contains("Whole tree")
+  planned = plan.choose(sample)
+  expect report.write(sample, planned.best, planned.least).contains("Whole tree")
 }
 
 test "with figures at the ends of their ranges, a count that's fixed at a plan's is kept" (
@@ -1074,9 +1075,9 @@ test "with figures at the ends of their ranges, a count that's fixed at a plan's
   }
 
   at = each(0, 1)
-  keep = plan.choose(tree.Tree(described)).branches[at].kept
+  keep = plan.choose(tree.Tree(described)).best.branches[at].kept
   described.branches[at].keep = FixedCount(keep)
-  expect plan.choose(tree.Tree(described)).branches[at].kept == keep
+  expect plan.choose(tree.Tree(described)).best.branches[at].kept == keep
 }
 
 test "a reader that goes away ends the tool with 141" with scenarios {

@@ -13,7 +13,7 @@ const crowded_share = 5    // Each crowded start gets a fifth of the trials.
 const overload_share = 10  // At first, a step may add a tenth of an apple to the overload.
 
 // Returns the crop if apples are only pulled for the fixed counts, the cluster maximum and the
-// limbs' strength. Fails if it finds no way for the limbs to bear the fixed counts.
+// limbs' strength. Fails if small changes find no way for the limbs to bear the fixed counts.
 pub fn least_thinned(tree: Tree) -> Crop {
   claim if succeeds {
     is_borne(tree, result) and crop.has_fixed_counts(tree, result.branches)
@@ -29,11 +29,24 @@ pub fn least_thinned(tree: Tree) -> Crop {
     every at in 0..tree.branches.size { not has_room(tree, result, at) }
   }
 
-  var current = limbs.lighten(tree, Crop.fullest(tree)) catch _ {
+  lightened = limbs.lighten(tree, Crop.fullest(tree)) catch _ {
     limbs.lighten(tree, least_overloaded(tree))
   }
 
   // The last apple that's pulled off a limb may leave room for smaller ones that went before it.
+  refill(tree, lightened)
+}
+
+// Puts apples back wherever there's room.
+fn refill(tree: Tree, take thinned: Crop) -> Crop {
+  proved require is_borne(tree, thinned)
+  claim is_borne(tree, result)
+  claim every at in 0..tree.branches.size { not has_room(tree, result, at) }
+  claim if every at in 0..tree.branches.size { not has_room(tree, old thinned, at) } {
+    result == old thinned
+  }
+
+  var current = thinned
   loop {
     decreases pulled_count(current)
 
@@ -110,33 +123,63 @@ fn put_one_back(tree: Tree, current: Crop, at: Size) -> Crop? {
   if limbs.can_bear(tree, fuller) { fuller } else { none }
 }
 
-pub fn choose(tree: Tree) -> Crop {
+// `least` is the lightly thinned crop, which the report compares with `best`.
+pub data Plan { best: Crop, least: Crop }
+
+// Fails if it finds no way for the limbs to bear the fixed counts.
+pub fn choose(tree: Tree) -> Plan {
   claim terminates
-  claim succeeds == (least_thinned(tree) returns _)
+  claim succeeds == (least_thinned(tree) returns _ or two_counts.best(tree) is not none)
+  claim if least_thinned(tree) returns _ { succeeds and result.least == least_thinned(tree) }
+
+  // It only fails for a limb with fixed apples, so never for a tree that has none.
+  claim if fails limbs.Overloaded { limb } { limbs.carries_fixed_apples(tree, limb) }
+
   claim if succeeds {
-    is_borne(tree, result) and crop.has_fixed_counts(tree, result.branches)
+    is_borne(tree, result.best) and crop.has_fixed_counts(tree, result.best.branches)
   }
 
   claim if succeeds {
-    worth_of(tree, result) >= worth_of(tree, least_thinned(tree))
+    is_borne(tree, result.least)
+      and crop.has_fixed_counts(tree, result.least.branches)
+      and every at in 0..tree.branches.size { not has_room(tree, result.least, at) }
   }
+
+  claim if succeeds { worth_of(tree, result.best) >= worth_of(tree, result.least) }
 
   // No apple is pulled beyond what the limits demand, unless the crop is then worth more.
   claim if succeeds {
-    worth_of(tree, result) > worth_of(tree, least_thinned(tree)) or result == least_thinned(tree)
+    worth_of(tree, result.best) > worth_of(tree, result.least) or result.best == result.least
   }
 
   // No other count on any one branch that isn't fixed would be worth more, if the tree could bear
   // it.
   claim if succeeds {
     every at, branch in tree.branches {
-      branch.keep is not none or has_best_count(tree, result, at)
+      branch.keep is not none or has_best_count(tree, result.best, at)
     }
   }
 
-  best = settle(tree, best_of_all_starts(tree, least_thinned(tree)))
-  rival = two_counts.best(tree) else return best
-  if rival.worth(tree) > best.worth(tree) { settle(tree, rival) } else { best }
+  rival = two_counts.best(tree)
+  least = least_thinned(tree) catch e { return plan_around(tree, rival else fail e) }
+  best = settle(tree, best_of_all_starts(tree, least))
+  if rival is some(other) and other.worth(tree) > best.worth(tree) {
+    Plan { best: settle(tree, other), least }
+  } else {
+    Plan { best, least }
+  }
+}
+
+// Plans a tree whose limits are so tight that small changes found no crop that it could bear. The
+// full search by small changes would be very slow there, so this makes one short one.
+fn plan_around(tree: Tree, borne: Crop) -> Plan {
+  proved require is_borne(tree, borne)
+
+  least = refill(tree, borne)
+  start = if borne.worth(tree) > least.worth(tree) { borne } else { least }
+  var rng = random.new(0)
+  nearby = rearrange(tree, start, :smallest_first, max_trials / crowded_share, edit rng)
+  Plan { best: settle(tree, nearby), least }
 }
 
 // Gives each branch its best count in turn, until none changes.

@@ -8,7 +8,7 @@ import ./sizes { SizeSpread }
 import ./tree { Branch, Description }
 
 fn kept(branches: [Branch]) -> List<Int> {
-  choose(Tree(describe(branches))).branches.map(own => own.kept)
+  choose(Tree(describe(branches))).best.branches.map(own => own.kept)
 }
 
 test "a light crop is only thinned to the grower's maximum" {
@@ -20,7 +20,7 @@ test "a tree whose apples are all undersized is thinned until they pay" {
   full = Crop.fullest(tree)
   expect full.worth(tree) == 0 and full.keeping(tree, 0, 39).worth(tree) == 0
 
-  chosen = choose(tree)
+  chosen = choose(tree).best
   expect chosen.worth(tree) > 0
   for keep in 0..=40 {
     expect full.keeping(tree, 0, keep).worth(tree) <= chosen.worth(tree)
@@ -40,15 +40,15 @@ test "small apples stay, if pulling one large one makes room for them all" {
 test "a tree may have no fruit, or be allowed none" {
   expect kept([branch("trunk", none, 1.0, [])]) == [0]
   young = Description { ..describe([branch("trunk", none, 1.0, [5, 3])]), max_per_cluster: 0 }
-  expect choose(Tree(young)).branches[0].pulled == 8
+  expect choose(Tree(young)).best.branches[0].pulled == 8
 }
 
 test "a branch that's cut off from the rest settles for the grade that it can reach" {
   // The way down strips the starved branch while it's still thinning the trunk for larger apples.
   starved = Branch { ..branch("starved", "trunk", 0.085, [2, 2, 2]), diameter_mm: 0.001 }
   tree = Tree(describe([branch("trunk", none, 1.2, List.filled(20, 3)), starved]))
-  expect choose(tree).worth(tree) > best_on_the_way_down(tree, least_thinned(tree)).worth(tree)
-  expect choose(tree).worth(tree) == best_of_all(tree, Crop.fullest(tree), 0)
+  expect choose(tree).best.worth(tree) > best_on_the_way_down(tree, least_thinned(tree)).worth(tree)
+  expect choose(tree).best.worth(tree) == best_of_all(tree, Crop.fullest(tree), 0)
 }
 
 test "a weak tree's crop is crowded onto one branch, if that saves it from being oversized" {
@@ -63,7 +63,7 @@ test "a weak tree's crop is crowded onto one branch, if that saves it from being
 
   crowded = Crop.fullest(tree).keeping(tree, 1, 0).keeping(tree, 2, 0)
   expect limbs.can_bear(tree, crowded)
-  expect choose(tree).worth(tree) >= crowded.worth(tree)
+  expect choose(tree).best.worth(tree) >= crowded.worth(tree)
 }
 
 // On trees this small, the earlier stages leave nothing for the last one to find.
@@ -81,7 +81,7 @@ test "the spread stays even, on a tree where pulling a single from beside double
     branch("side", "trunk", 0.0, [2, 2, 2]),
   ])
   tree = Tree(described)
-  chosen = choose(tree)
+  chosen = choose(tree).best
   expect chosen.branches[1].clusters.map(cluster => Int(cluster.kept)) == [2, 2, 1]
   expect chosen.branches[0].kept == 6
     and chosen.worth(tree) == best_of_all(tree, Crop.fullest(tree), 0)
@@ -94,14 +94,14 @@ test "the spread stays even, on a tree where pulling a single from beside double
 
 test "any tree gets a plan, which is never above the best of all" (drawn: DrawnTree) {
   tree = DrawnTree { ..drawn, others: [drawn.others[0], drawn.others[1], none, none, none] }.tree()
-  expect choose(tree).worth(tree) <= best_of_all(tree, Crop.fullest(tree), 0)
+  expect choose(tree).best.worth(tree) <= best_of_all(tree, Crop.fullest(tree), 0)
 }
 
 test "with a spread, apples that all average undersized are thinned for the share that pays" {
   var described = describe([branch("trunk", none, 0.3, List.filled(20, 4))])
   described.growth.full_size_grams = 115
   tree = Tree(with_spread(described, 0.2))
-  chosen = choose(tree)
+  chosen = choose(tree).best
   expect chosen.worth(tree) > least_thinned(tree).worth(tree)
   expect chosen.worth(tree) == best_of_all(tree, Crop.fullest(tree), 0)
 }
@@ -114,15 +114,15 @@ test "a branch keeps its fixed count, and the rest is planned around it" {
     branch("side", "trunk", 0.2, List.filled(5, 2)),
   ]))
   expect least_thinned(tree).branches.map(own => own.kept) == [16, keep, 10]
-  expect choose(tree).branches[1].kept == keep
-  expect choose(tree).worth(tree) == best_of_all(tree, Crop.fullest(tree), 0)
+  expect choose(tree).best.branches[1].kept == keep
+  expect choose(tree).best.worth(tree) == best_of_all(tree, Crop.fullest(tree), 0)
 }
 
 test "a branch is left crowded, if thinning it would make fixed apples too heavy for their limb" {
   trunk = branch("trunk", none, 0.6, List.filled(20, 2))
   strong = fixed(branch("side", "trunk", 0.0, [1, 1, 1]), 3)
   tree = Tree(describe([trunk, Branch { ..strong, max_load_kg: 0.45 }]))
-  chosen = choose(tree)
+  chosen = choose(tree).best
   expect chosen.branches[0].kept > kept([trunk, strong])[0] and chosen.loads[1] <= 450
   expect chosen.worth(tree) == best_of_all(tree, Crop.fullest(tree), 0) > 0
 }
@@ -137,7 +137,7 @@ test "larger apples are pulled, if pulling the smallest would overload a limb wi
   ]))
   expect limbs.lighten(tree, Crop.fullest(tree)) fails limbs.Overloaded { limb: 2 }
   expect least_thinned(tree).branches.map(own => own.kept) == [0, 8, 2, 6]
-  expect choose(tree).worth(tree) == best_of_all(tree, Crop.fullest(tree), 0)
+  expect choose(tree).best.worth(tree) == best_of_all(tree, Crop.fullest(tree), 0)
 }
 
 // The search doesn't promise to find a crop that can be borne, so this holds it to what it does
@@ -150,7 +150,7 @@ test "on 2,000 small trees that can barely bear their fixed counts, none is refu
 test "on 60 of those, the plans come close to the best that have the fixed counts" {
   set_time_limit(120s)
   tree = barely_borne(u32(each(0..60)))
-  (worth, best) = (choose(tree).worth(tree), best_of_all(tree, Crop.fullest(tree), 0))
+  (worth, best) = (choose(tree).best.worth(tree), best_of_all(tree, Crop.fullest(tree), 0))
   expect best * 97 <= worth * 100 <= best * 100
 }
 
@@ -183,7 +183,7 @@ test "on 30 that a plan with two counts can only just bear, none is refused or f
 fn expect_close_to_two_counts(described: Description) {
   best = scaffolds.best_with_two_counts(described) else panic("it was drawn around such a plan")
   sample = Tree(described)
-  expect choose(sample).worth(sample) * 100 >= best * 97
+  expect choose(sample).best.worth(sample) * 100 >= best * 97
 }
 
 // The search doesn't promise the very best plan, so this holds it to what it reaches today.
@@ -210,8 +210,8 @@ fn expect_close_to_best(count: Int, spread: SizeSpread) {
     }
 
     sample = Tree(with_spread(describe(branches), spread))
-    shortfall =
-      1.0 - F64(choose(sample).worth(sample)) / F64(best_of_all(sample, Crop.fullest(sample), 0))
+    shortfall = 1.0
+      - F64(choose(sample).best.worth(sample)) / F64(best_of_all(sample, Crop.fullest(sample), 0))
     expect 0.0 <= shortfall < 0.03
     total_shortfall += shortfall
   }
@@ -225,7 +225,7 @@ test "on 40 trees whose prices rise and fall, no plan is far behind a known one"
   seed = each(0..40)
   (sample, known) = tree_with_known_plan(seed)
   expect limbs.can_bear(sample, known)
-  expect choose(sample).worth(sample) * 100 >= known.worth(sample) * 97
+  expect choose(sample).best.worth(sample) * 100 >= known.worth(sample) * 97
 }
 
 // Draws a thinning, and then limits that it meets and a markdown that it just escapes.

@@ -33,6 +33,10 @@ data Search {
   best_worth: Worth = 0,
 }
 
+spec fn Search.has_borne_best(self, tree: Tree) -> Bool {
+  if @best is some(found) { is_borne(tree, found) }
+}
+
 // Returns the most valuable such crop that's found, or none if the tree could bear none of them or
 // has no `keep`. There may be too many to try, so this keeps halving the coarsest region.
 pub fn best(tree: Tree) -> Crop? {
@@ -41,12 +45,16 @@ pub fn best(tree: Tree) -> Crop? {
 
   var search = Search { groups: groups(tree) }
   for group in 0..search.groups.size {
+    invariant search.has_borne_best(tree)
+
     near = all_counts(tree, search.groups[group], true)
     rest = all_counts(tree, search.groups[group], false)
     search.add(tree, Region { group, near, rest })
   }
 
   for _ in 0..max_halvings {
+    invariant search.has_borne_best(tree)
+
     region = search.regions.pop(goes_first) else break
     for half in region.halves() { search.add(tree, half) }
   }
@@ -56,6 +64,8 @@ pub fn best(tree: Tree) -> Crop? {
 
 // Tries a region's corners, and queues it if it has other pairs.
 fn Search.add(edit self, tree: Tree, region: Region) {
+  claim if (old self).has_borne_best(tree) { @has_borne_best(tree) }
+
   corners = [
     @try_pair(tree, region.group, region.near.low, region.rest.low),
     @try_pair(tree, region.group, region.near.low, region.rest.high),
@@ -69,6 +79,8 @@ fn Search.add(edit self, tree: Tree, region: Region) {
 
 // Keeps the crop with these counts if it's the best so far, or returns a limb that it overloads.
 fn Search.try_pair(edit self, tree: Tree, group: Size, near: Int, rest: Int) -> Size? {
+  claim if (old self).has_borne_best(tree) { @has_borne_best(tree) }
+
   if @overloaded.get((group, near, rest)) is some(known) { return known }
 
   candidate = Crop.up_to(tree, @groups[group].map(is_near => if is_near { near } else { rest }))
