@@ -952,6 +952,44 @@ test "a fixed count isn't refused, though the tip and the trunk can only just be
   })
 }
 
+fn expect_too_heavy(described: Description, name: Str) {
+  with_tool(() => {
+    expect run_command("-", input: json.encode(described)) == CommandResult {
+      exit_code: 1,
+      stderr: "thin: with the fixed counts, no thinning was found that keeps branch \"{name}\" "
+        + "within its max_load_kg\n",
+    }
+  })
+}
+
+// The example, whose leader can't bear the apples that are fixed on "east" and "top".
+fn weak_leader() -> Description {
+  var described = json.decode<Description>(example)
+  for edit own in described.branches {
+    if own.name == "leader" { own.max_load_kg = 3 }
+    if own.name == "east" { own.keep = 20 }
+    if own.name == "top" { own.keep = 14 }
+  }
+
+  described
+}
+
+test "a refusal names the limb that can't bear its fixed apples, whatever else is done"
+    with scenarios {
+  expect_too_heavy(weak_leader(), "leader")
+}
+
+test "if several limbs can't bear their fixed apples, the last listed is named" with scenarios {
+  var described = weak_leader()
+  for edit own in described.branches {
+    if own.name == "north tip" { own.keep = 12 }
+  }
+
+  expect_too_heavy(described, "leader")
+  described.branches[4].max_load_kg = 14
+  expect_too_heavy(described, "north tip")
+}
+
 test "a wrong description exits with 1, and prints no plan" with scenarios {
   with_tool(() => {
     expect run_command("-", input: example.replace(`"top"`, `"east"`))
