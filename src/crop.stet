@@ -147,6 +147,9 @@ pub fn Crop.fullest(tree: Tree) -> Crop {
 // Returns the crop if each branch that isn't fixed keeps its count, or as many as it can.
 pub fn Crop.up_to(tree: Tree, counts: [Int]) -> Crop {
   claim is_crop_of(tree, result)
+  claim every at, branch in result.branches {
+    tree.is_fixed(at) or branch.kept == min(counts[at], capacity(tree, at))
+  }
 
   branches = List.filled_by(tree.branches.size, at => {
     thin(tree, at, tree.branches[at].keep else min(counts[at], capacity(tree, at)))

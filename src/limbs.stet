@@ -45,6 +45,17 @@ pub spec fn carries_fixed_apples(tree: Tree, limb: Int) -> Bool {
   }
 }
 
+// Whether a limb is over its limit even when it carries only fixed apples, and the rest of the tree
+// keeps all that it may.
+pub spec fn is_too_weak(tree: Tree, limb: Size) -> Bool {
+  relieved = relieve(tree, limb)
+  not heavy.is_within(
+    relieved.loads[limb].units,
+    heavy.squared_margin(tree, relieved.branches, limb),
+    tree.branches[limb].max_load_kg.units * 1_000,
+  )
+}
+
 spec fn has_only_fixed_apples(tree: Tree, current: Crop, limb: Int) -> Bool {
   every at, own in current.branches {
     not crop.is_on(tree.parents, at, limb) or tree.is_fixed(at) or crop.is_bare(own)
@@ -120,6 +131,22 @@ pub fn outermost_overloaded(tree: Tree, current: Crop) -> Size? {
   }
 
   none
+}
+
+// Returns the crop with only fixed apples on a limb and beyond it, and the most everywhere else.
+fn relieve(tree: Tree, limb: Size) -> Crop {
+  claim is_crop_of(tree, result)
+  claim every at, own in result.branches {
+    tree.is_fixed(at)
+      or own.kept == if crop.is_on(tree.parents, at, limb) { 0 } else { crop.capacity(tree, at) }
+  }
+
+  is_on_limb = branches_on(tree, limb)
+  Crop.up_to(tree, List.filled_by(is_on_limb.size, at => if is_on_limb[at] {
+    0
+  } else {
+    crop.capacity(tree, at)
+  }))
 }
 
 // Returns, for each branch, whether it's this limb or beyond it.

@@ -135,6 +135,13 @@ pub fn choose(tree: Tree) -> Plan {
   // It only fails for a limb with fixed apples, so never for a tree that has none.
   claim if fails limbs.Overloaded { limb } { limbs.carries_fixed_apples(tree, limb) }
 
+  // If any limbs are too weak for their fixed apples, a refusal names the last of them.
+  claim if fails limbs.Overloaded { limb } {
+    every other in 0..tree.branches.size {
+      if limbs.is_too_weak(tree, other) { other <= limb and limbs.is_too_weak(tree, limb) }
+    }
+  }
+
   claim if succeeds {
     is_borne(tree, result.best) and crop.has_fixed_counts(tree, result.best.branches)
   }
