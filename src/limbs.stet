@@ -123,11 +123,40 @@ pub fn outermost_overloaded(tree: Tree, current: Crop) -> Size? {
   has_spread = tree.growth.size_spread > 0
   squared_margins = if has_spread { heavy.squared_margins(tree, current.branches) } else { [] }
   for limb, load in reverse current.loads {
-    room = Grams(tree.branches[limb].max_load_kg.units) - load
-    if room < 0 { return limb }
+    if is_over(tree, limb, load, if has_spread { squared_margins[limb] } else { 0 }) { return limb }
+  }
 
-    micrograms = i128(room.units * 1_000)
-    if has_spread and squared_margins[limb] > micrograms * micrograms { return limb }
+  none
+}
+
+fn is_over(tree: Tree, limb: Size, load: Grams, squared_margin: i128) -> Bool {
+  room = Grams(tree.branches[limb].max_load_kg.units) - load
+  if room < 0 { return true }
+
+  micrograms = i128(room.units * 1_000)
+  squared_margin > micrograms * micrograms
+}
+
+// Returns the last limb that's too weak for its fixed apples. That's only good for explaining a
+// refusal: with a spread, more apples on a limb can make its heavy load less.
+pub fn last_too_weak(tree: Tree) -> Size? {
+  claim if result is some(limb) {
+    limb < tree.branches.size and is_too_weak(tree, limb) and carries_fixed_apples(tree, limb)
+  }
+
+  claim every other in 0..tree.branches.size {
+    if is_too_weak(tree, other) { result is some(limb) and other <= limb }
+  }
+
+  for limb in reverse 0..tree.branches.size {
+    invariant every done in limb..tree.branches.size { not is_too_weak(tree, done) }
+
+    relieved = relieve(tree, limb)
+    squared_margin = heavy.squared_margins(tree, relieved.branches)[limb]
+    if is_over(tree, limb, relieved.loads[limb], squared_margin) {
+      proof bare_limb_has_no_load(tree, relieved, limb)
+      return limb
+    }
   }
 
   none

@@ -4,6 +4,7 @@ import server/scenarios { CommandResult, run_command, start_command }
 import ./audit
 import ./crop
 import ./grades { Grade }
+import ./limbs
 import ./orchard { branch, fixed, with_spread }
 import ./scaffolds { laterals, scaffold, tip }
 import ./sizes { SizeSpread }
@@ -988,6 +989,33 @@ test "if several limbs can't bear their fixed apples, the last listed is named" 
   expect_too_heavy(described, "leader")
   described.branches[4].max_load_kg = 14
   expect_too_heavy(described, "north tip")
+}
+
+test "if no one limb is too weak for its fixed apples, one that's overloaded is named"
+    with scenarios {
+  // The tip needs the near branch crowded, and the trunk can't bear that.
+  described = orchard.describe([
+    branch("trunk", none, 0.0, [], 0.5),
+    branch("near", "trunk", 0.3, List.filled(20, 2)),
+    fixed(branch("tip", "near", 0.0, [1, 1], 0.2), 2),
+  ])
+  expect limbs.last_too_weak(tree.Tree(described)) is none
+  expect_too_heavy(described, "tip")
+}
+
+test "a limb that's too weak for its fixed apple alone gets a plan, if more apples lower its margin"
+    with scenarios {
+  var described = with_spread(
+    orchard.describe([
+      branch("trunk", none, 0.06, List.filled(10, 1), 0.3),
+      fixed(branch("tip", "trunk", 0.0, [1]), 1),
+    ]),
+    0.3,
+  )
+  described.growth.fruitlet_grams = 1
+  described.growth.full_size_grams = 1_000
+  expect limbs.last_too_weak(tree.Tree(described)) == 0
+  with_tool(() => { expect audited_value(described) >= 0 })
 }
 
 test "a wrong description exits with 1, and prints no plan" with scenarios {

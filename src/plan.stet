@@ -168,7 +168,11 @@ pub fn choose(tree: Tree) -> Plan {
   }
 
   rival = two_counts.best(tree)
-  least = least_thinned(tree) catch e { return plan_around(tree, rival else fail e) }
+  least = least_thinned(tree) catch e {
+    borne = rival else fail limbs.Overloaded { limb: limbs.last_too_weak(tree) else e.limb }
+    return plan_around(tree, borne)
+  }
+
   best = settle(tree, best_of_all_starts(tree, least))
   if rival is some(other) and other.worth(tree) > best.worth(tree) {
     Plan { best: settle(tree, other), least }
