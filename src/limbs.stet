@@ -171,11 +171,11 @@ fn relieve(tree: Tree, limb: Size) -> Crop {
   }
 
   is_on_limb = branches_on(tree, limb)
-  Crop.up_to(tree, List.filled_by(is_on_limb.size, at => if is_on_limb[at] {
-    0
-  } else {
-    crop.capacity(tree, at)
-  }))
+  counts = List.filled_by(is_on_limb.size, at => {
+    if is_on_limb[at] { 0 } else { crop.capacity(tree, at) }
+  })
+
+  Crop.up_to(tree, counts)
 }
 
 // Returns, for each branch, whether it's this limb or beyond it.

@@ -9,7 +9,7 @@ import ./grades { Worth }
 import ./limbs { is_borne }
 import ./tree { Tree }
 
-// Each halving tries about one new pair of counts, so this is enough for every pair below 100.
+// Each halving tries about one new pair of counts, so this covers one group's counts below 100.
 const max_halvings = 10_000
 
 // A limit can leave only a thin strip of plans that pay, so a region that it crosses is searched
