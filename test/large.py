@@ -91,3 +91,12 @@ bush = [branch(at, rng.randrange(at // 3 + 1), 8, 1.5 if at > 33 else 130 // (at
 for given in bush[::3]:
     given["keep"] = rng.randint(0, 5)
 check("young-tree.json", bush)
+
+# Nine scaffolds of ten heavily cropped laterals, and a fixed count on a weak tip of the first.
+scaffolds = [branch(at, 0, 2, 2000) for at in range(10)]
+laterals = [{**branch(at, at // 10, 40, 20), "leaf_m2": 0.6} for at in range(10, 100)]
+check("plain-tree.json", scaffolds + laterals + [{**branch(100, 1, 10, 1), "keep": 10}])
+
+# Two limbs with far too many pairs of counts to try them all.
+limbs = [branch(0, None, 1, 900), branch(1, 0, 1000, 400), branch(2, 0, 1000, 400)]
+check("plain-tree.json", limbs + [{**branch(3, 1, 10, 1.2), "keep": 10}])
