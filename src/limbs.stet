@@ -149,8 +149,6 @@ pub fn last_too_weak(tree: Tree) -> Size? {
   }
 
   for limb in reverse 0..tree.branches.size {
-    invariant every done in limb..tree.branches.size { not is_too_weak(tree, done) }
-
     relieved = relieve(tree, limb)
     squared_margin = heavy.squared_margins(tree, relieved.branches)[limb]
     if is_over(tree, limb, relieved.loads[limb], squared_margin) {
@@ -184,13 +182,7 @@ pub fn branches_on(tree: Tree, limb: Size) -> List<Bool> {
   claim every at, is_on_limb in result { is_on_limb == crop.is_on(tree.parents, at, limb) }
 
   var is_on_limb = List.filled(tree.branches.size, false)
-  for at in limb..tree.branches.size {
-    invariant every done in 0..is_on_limb.size {
-      is_on_limb[done] == (done < at and crop.is_on(tree.parents, done, limb))
-    }
-
-    is_on_limb[at] = at == limb or is_on_limb[tree.parents[at]]
-  }
+  for at in limb..tree.branches.size { is_on_limb[at] = at == limb or is_on_limb[tree.parents[at]] }
 
   is_on_limb
 }

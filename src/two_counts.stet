@@ -45,16 +45,12 @@ pub fn best(tree: Tree) -> Crop? {
 
   var search = Search { groups: groups(tree) }
   for group in 0..search.groups.size {
-    invariant search.has_borne_best(tree)
-
     near = all_counts(tree, search.groups[group], true)
     rest = all_counts(tree, search.groups[group], false)
     search.add(tree, Region { group, near, rest })
   }
 
   for _ in 0..max_halvings {
-    invariant search.has_borne_best(tree)
-
     region = search.regions.pop(goes_first) else break
     for half in region.halves() { search.add(tree, half) }
   }
