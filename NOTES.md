@@ -1,20 +1,30 @@
 # Notes
 
 ## Open questions
-- Should a `keep` be able to overrule the cluster maximum or a limb's limit? The ticket says that
-  the branch keeps that many, but doesn't lift rules 2 and 3. So a `keep` that can't be met within
-  them is refused, with exit code 1. To leave more fruit, raise `max_per_cluster` or `max_load_kg`.
+- Do the 10 seconds for 100 branches cover a tree whose every limb is close to its limit? Of 90
+  generated trees of 101 branches with a `keep`, four like that take 16 to 26 s, and the rest under
+  8 s. The time is in the search by small changes, which is as slow on them as it always was. It's
+  left alone, since no speeding up was wanted, and cutting it short would change their plans.
 
 ## Decided by the owner
+- A `keep` never overrules the cluster maximum or a limb's limit. One that can't be met within them
+  is refused, with exit code 1.
 - The spread stays even. Doubles rub and shelter pests, so they aren't wanted on a branch that has
   clusters stripped. That can cost money. On one small tree (in src/plan.tests) the plan leaves
   clusters of 2, 2 and 1, and pulling the single would earn 3.8% more. A markdown for oversized
   fruit can raise the cost a lot. Take the example's figures, $10 a tray from 245 g, and one branch
   with 2 m² of leaves, ten clusters of 4 and a limit of 2 kg. The plan leaves seven oversized
   singles for $0.99, where four doubles would earn $3.68.
-- No longer search is wanted. With marked-down prices and weak limbs, a separate, slower search beat
-  the plan by over 3% on 14 of 1,264 generated trees, and the worst plan earned 45% of what it
-  found. Where prices rose with size, no plan of 632 was over 1.1% behind.
+- For a tree with no `keep`, no longer search is wanted. With marked-down prices and weak limbs, a
+  separate, slower search beat the plan by over 3% on 14 of 1,264 generated trees, and the worst
+  plan earned 45% of what it found. Where prices rose with size, no plan of 632 was over 1.1%
+  behind.
+- A tree with a `keep` may take up to three times as long as the search by small changes alone, but
+  100 branches should stay within 10 seconds. It needn't get the very best plan, and a bearable one
+  may be refused.
+- But take a heavy crop, on several scaffolds with up to ten like laterals each, with a `keep` on a
+  weak limb. If it can bear a plan with one count on that scaffold's laterals and another on all the
+  rest, it should get a plan that's at most 3% behind the best of those.
 - The growth model stays. It's a common one (sugar flows down a gradient through the wood, to fruit
   that saturate), and there are no harvest weights to check it against.
 - The search looks past stretches where the value is flat, as it is on a tree so crowded that every
@@ -47,6 +57,9 @@
 13. In any plan that's printed, a branch with a `keep` keeps exactly that many apples. So it does in
     the lightly thinned crop.
 14. The plan is never worth less than the lightly thinned crop that it's compared with.
+15. If a limb is over its limit even when it and its side branches carry only their fixed apples,
+    and every other branch keeps all that it may, then a refusal of fixed counts as too heavy names
+    the last listed such limb.
 
 ## Other rules
 - A branch's kept apples are spread evenly: no doubles until every cluster has a single, and so on.
@@ -64,7 +77,11 @@
   apples back wherever there's room. Neither touches a branch with a `keep`.
 - If that leaves a limb overloaded by fixed apples, other thinnings are tried. The first that the
   limbs can bear, with apples put back wherever there's room, is then the lightly thinned crop. If
-  none is found, the description is refused, naming a limb that's over its limit.
+  small changes find none, apples are put back on the most valuable plan with two counts instead.
+- If there's none of those either, the description is refused. Where rule 15 picks out no limb, it
+  names one that's over its limit in the nearest crop that small changes found.
+- Rule 15 only chooses the name. With a spread, more apples on a limb can lower its heavy load, so a
+  tree that has such a limb may still get a plan.
 - Thinning one branch makes the apples on the others heavier. So the plan may leave a branch
   crowded, and earn less, to hold a limb with a fixed count within its limit.
 - With any `keep`, even a 0 on a branch that has no apples, the line after the grades' table begins

@@ -65,7 +65,10 @@ The lightly thinned crop has the fixed counts too, and the line on it says so.
 
 A `keep` doesn't overrule the limits. It's refused, naming the branch, if it's more than the branch
 starts with or than `max_per_cluster` allows. Fixed counts are also refused if no thinning is found
-in which the limbs can bear them, and the message names a limb that's over its `max_load_kg`.
+in which the limbs can bear them. The message names the last listed limb that's over its
+`max_load_kg` even with only fixed apples on it and its side branches, while every other branch
+keeps all that it may. If there's no such limb, it names one that was still overloaded.
+
 Thinning one branch makes the apples on the others heavier, so the plan may leave some branches
 crowded to keep a fixed one within its limit.
 
@@ -92,9 +95,17 @@ fuller pools to emptier ones. The steady levels set each apple's weight (src/sug
 The search (src/plan.stet) pulls the smallest apple again and again, and takes the best crop on the
 way. Then it tries changing several branches at once, from that crop and from some that are crowded
 onto a few branches, which can pay if large fruit is marked down. Last, it tries every count on each
-branch. It never changes a fixed count. A tree always gets the same plan. One of 100 branches takes
-about a second, and one of 3,000 a minute or two. Weak limbs can make that a few times as long, and
-a spread adds up to about half.
+branch. It never changes a fixed count.
+
+A tree with a `keep` gets a second search (src/two_counts.stet). For each limb that carries a fixed
+branch, it tries one count on that limb's branches with another on all the rest. If one of those
+plans is better, or is the only way found to bear the fixed counts, the search goes on from there.
+
+A tree always gets the same plan. One of 100 branches takes about a second, or two or three with a
+heavy crop, and one of 3,000 a minute or two. Weak limbs can make that a few times as long: 100
+heavily cropped branches, all close to their limits, have taken 26 s. A spread can make it nearly
+three times as long: a tree of 1,000 branches took 13 s without one, and 33 s with one. The second
+search usually adds less than half, but can more than double the time.
 
 ## What's proved, and what's tested
 The proofs cover every run that ends in a plan. They don't show that a run never panics, or that the
@@ -108,8 +119,9 @@ plan is the most valuable one. Every weight below is a prediction, so the real h
 - It's accepted if its grades and each `keep` meet those rules, no two grades start at the same
   weight, and its branches have names of their own and form one tree, listed from the trunk out.
 - The search finds a plan for any accepted tree that has no `keep` above 0. When it gives up, the
-  limb that it names carries such a `keep`. That it's right to give up is only tested, and the limb
-  may not be the one at fault (see REVIEWS.md).
+  limb that it names carries such a `keep`. If any limbs are over their limits with only fixed
+  apples on them, while the rest of the tree keeps all that it may, it's the last listed of those.
+  That it's right to give up is only tested, and so is putting that limb's name in the message.
 
 **Proved of the chosen plan:**
 - On every branch, the apples kept and pulled add up exactly to the starting count.
@@ -168,15 +180,27 @@ plan that was chosen for it. If the command then exits with 0, it has printed th
 - That the lightly thinned crop is found by pulling the smallest apples first, unless that makes
   fixed ones too heavy for their limb. Pulling larger ones could meet the limits with fewer pulls.
 - That fixed counts are only refused as too heavy when no thinning can bear them. That search may
-  miss one. It missed none on 2,000 small trees with limits that can only just be met, and on
-  generated trees it agrees with an exhaustive search. It's likelier to miss on a large tree with
-  many limbs within grams of their limits.
-- How near the search comes to the best evenly spread plan. **It can earn only about half as much,
-  with no warning.** That's been seen with a `keep` on a weak limb of a heavily cropped tree (see
-  REVIEWS.md), and with weak limbs and a markdown for oversized fruit (see NOTES.md). In the tests,
-  it's within 3% of an exhaustive search on 190 small trees: 100 plain ones, 30 with a spread, and
-  60 with fixed counts and tight limits. On the first two kinds, it's within 0.3% on average. On 40
-  larger trees with a markdown, it's at most 3% behind a known plan.
+  miss one. It missed none on 2,000 small trees with limits that can only just be met, or on 30
+  heavy crops that a plan with two counts can only just bear. On small generated trees it agrees
+  with an exhaustive search. It's likelier to miss on a large tree with many limbs within grams of
+  their limits, if that needs more than two different counts.
+- How near the search comes to the best evenly spread plan. In the tests, it's within 3% of an
+  exhaustive search on 190 small trees: 100 plain ones, 30 with a spread, and 60 with fixed counts
+  and tight limits. On the first two kinds, it's within 0.3% on average. On 40 larger trees with a
+  markdown, it's at most 3% behind a known plan. On 70 heavy crops with a `keep` on a weak tip, it's
+  at most 3% behind the best plan that has one count on the tip's scaffold and another on the rest.
+
+**How far the search has been seen to miss.** It can fall well short, with no warning.
+- On 990 generated heavy crops with a `keep` on a weak tip, of up to 101 branches, none was refused,
+  and no plan was behind the best that has two counts.
+- But other searches, chiefly one that gave each scaffold a count of its own, beat 103 of those
+  plans by over 3%, and 57 by over 10%. Eight earned less than half as much, and **five were called
+  worthless though they could earn $1 to $9.** On those eight, no plan with two counts earned
+  anything.
+- With weak tips on two scaffolds, 12 of 150 plans were over 3% behind those searches, and the worst
+  earned 36% as much.
+- With no `keep`, a plan can earn about half as much, if there are weak limbs and a markdown for
+  oversized fruit (see NOTES.md).
 
 **Checked on every run:** that the sugar levels settle, and that no apple shrinks or passes full
 size. Otherwise the program stops, and prints no plan.

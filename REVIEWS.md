@@ -1,4 +1,6 @@
 # Reviews
+The bugs in these two reviews are mended, and so is the refusal of the 35-branch tree. README.md
+says how far the search still misses.
 
 ## 2027-01-09, of commit 0c825f4
 Two bugs, both with `keep`. No printed plan broke a limit or missed a fixed count.
