@@ -3,7 +3,6 @@
 // Fixed apples on a weak limb are held back by crowding the branches near them, and the rest of the
 // tree can then be thinned until it pays. That takes many branches changing together, which a
 // search by small changes seldom finds.
-import arrays
 import ./crop { Crop }
 import ./grades { Worth }
 import ./limbs { is_borne }
@@ -95,11 +94,11 @@ fn Search.try_pair(edit self, tree: Tree, group: Size, near: Int, rest: Int) -> 
 
 fn goes_first(region: Region, other: Region) -> Bool { region.priority > other.priority }
 
-fn Region.halves(self) -> [Region; 2] {
+fn Region.halves(self) -> List<Region> {
   if @near.coarseness() > @rest.coarseness() {
-    arrays.map(@near.halves(), near => Region { ..self, near })
+    @near.halves().map(near => Region { ..self, near })
   } else {
-    arrays.map(@rest.halves(), rest => Region { ..self, rest })
+    @rest.halves().map(rest => Region { ..self, rest })
   }
 }
 
