@@ -1,11 +1,5 @@
 # Notes
 
-## Open questions
-- Do the 10 seconds for 100 branches cover a tree whose every limb is close to its limit? Of 90
-  generated trees of 101 branches with a `keep`, four like that take 16 to 26 s, and the rest under
-  8 s. The time is in the search by small changes, which is as slow on them as it always was. It's
-  left alone, since no speeding up was wanted, and cutting it short would change their plans.
-
 ## Decided by the owner
 - A `keep` never overrules the cluster maximum or a limb's limit. One that can't be met within them
   is refused, with exit code 1.
@@ -20,8 +14,9 @@
   plan earned 45% of what it found. Where prices rose with size, no plan of 632 was over 1.1%
   behind.
 - A tree with a `keep` may take up to three times as long as the search by small changes alone, but
-  100 branches should stay within 10 seconds. It needn't get the very best plan, and a bearable one
-  may be refused.
+  100 branches should stay within 10 seconds. That doesn't cover a tree whose every limb is close to
+  its limit, and no speeding up is wanted. It needn't get the very best plan, and a bearable one may
+  be refused.
 - But take a heavy crop, on several scaffolds with up to ten like laterals each, with a `keep` on a
   weak limb. If it can bear a plan with one count on that scaffold's laterals and another on all the
   rest, it should get a plan that's at most 3% behind the best of those.
