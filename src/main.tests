@@ -256,6 +256,78 @@ fn one_limb(name: Str) -> Description {
   ])
 }
 
+test "the manager's own growth figures and a maximum of 3 are planned with" with scenarios {
+  south = branch("south", "trunk", 0.7, [4, 4, 1, 3], 1.5)
+  var described = packout_tree("Own figures", 3, [
+    Branch { ..branch("north", "trunk", 0.95, [5, 4, 3, 5, 2], 10), diameter_mm: 10.0 },
+    Branch { ..south, diameter_mm: 8.0, sunlight: 0.6 },
+  ])
+  described.branches[0].max_load_kg = 30
+  described.growth.sugar_fraction = 0.18
+  described.growth.half_saturation = 0.2
+  described.growth.cluster_crowding = 0.05
+  described.growth.wood_conductance = 4.0
+  expect_plan(described, """
+    Thinning plan: Own figures
+
+    Branch      Apples  Keep  Pull  What to do
+    trunk            0     0     0  No fruit.
+    north           19    14     5  Thin every cluster to 3.
+    south           12     7     5  Thin every cluster to 2.
+    Whole tree      31    21    10
+
+    Expected at harvest
+
+    Branch    Size (g)  Grade  Load (kg)  Limit (kg)
+    trunk            -  -           3.72       30.00
+    north   177 to 184  100s        2.49       10.00
+    south   174 to 182  100s        1.23        1.50
+
+    Grade       Apples  Weight (kg)  Trays  Value
+    80s              0         0.00   0.00  $0.00
+    100s            21         3.72   0.21  $6.82
+    120s             0         0.00   0.00  $0.00
+    150s             0         0.00   0.00  $0.00
+    undersized       0         0.00   0.00  $0.00
+    Whole tree      21         3.72   0.21  $6.82
+
+    Thinned only to the cluster maximum and the limbs' limits, it would be worth $6.48.
+
+    """)
+}
+
+test "a maximum of 0 strips the whole tree" with scenarios {
+  var described = packout_tree("No crop this year", 0, [
+    Branch { ..branch("north", "trunk", 0.5, [5, 4, 3], 10), diameter_mm: 16.0 },
+  ])
+  described.branches[0] = Branch { ..branch("trunk", none, 0.1, [2], 30), diameter_mm: 50.0 }
+  expect_plan(described, """
+    Thinning plan: No crop this year
+
+    Branch      Apples  Keep  Pull  What to do
+    trunk            2     0     2  Pull off every apple. This does not cover its side branches.
+    north           12     0    12  Pull off every apple.
+    Whole tree      14     0    14
+
+    Expected at harvest
+
+    Branch  Size (g)  Grade  Load (kg)  Limit (kg)
+    trunk          -  -           0.00       30.00
+    north          -  -           0.00       10.00
+
+    Grade       Apples  Weight (kg)  Trays  Value
+    80s              0         0.00   0.00  $0.00
+    100s             0         0.00   0.00  $0.00
+    120s             0         0.00   0.00  $0.00
+    150s             0         0.00   0.00  $0.00
+    undersized       0         0.00   0.00  $0.00
+    Whole tree       0         0.00   0.00  $0.00
+
+    No thinning was found that makes this crop worth anything.
+
+    """)
+}
+
 test "a block's full trays are printed after the one tree's plan" with scenarios {
   expect_plan(Description { ..one_limb("No spread"), trees: 1_200 }, """
     Thinning plan: No spread
@@ -729,6 +801,19 @@ test "a keep that's too large names the branch, and a negative one names the fie
   })
 }
 
+test "a keep that's over the cluster maximum is refused, though the branch has the apples"
+    with scenarios {
+  described = packout_tree("Over the maximum", 2, [
+    Branch { ..branch("north", "trunk", 0.5, [5, 1, 3], 10), diameter_mm: 16.0, keep: 6 },
+  ])
+  with_tool(() => {
+    expect run_command("-", input: json.encode(described)) == CommandResult {
+      exit_code: 1,
+      stderr: "thin: branch \"north\" has a keep of 6, but max_per_cluster allows it only 5\n",
+    }
+  })
+}
+
 test "the example earns $19.33 with its leader and top stripped" with scenarios {
   var described = json.decode<Description>(example)
   for edit own in described.branches {
@@ -749,6 +834,43 @@ test "a keep of 0 on a bare trunk changes only the line after the grades" with s
     described,
     plain_plan.replace("Thinned only", "With the fixed counts, and the rest thinned only"),
   )
+}
+
+test "a limb is stripped, if the fixed apples beyond it take its heavy load to its limit"
+    with scenarios {
+  var described = packout_tree("Just borne", 2, [
+    Branch { ..branch("limb", "trunk", 0.0, [3], 0.044), diameter_mm: 16.0 },
+    Branch { ..branch("tip", "limb", 0.0, [3, 3], 5), diameter_mm: 16.0, keep: 4 },
+  ])
+  described.branches[0] = Branch { ..branch("trunk", none, 0.0, [3], 30), diameter_mm: 50.0 }
+  described.growth.fruitlet_grams = 10
+  expect_plan(with_spread(described, 0.1), """
+    Thinning plan: Just borne
+
+    Branch      Apples  Keep  Pull  What to do
+    trunk            3     2     1  Thin every cluster to 2. This does not cover its side branches.
+    limb             3     0     3  Pull off every apple. This does not cover its side branches.
+    tip              6     4     2  Thin every cluster to 2.
+    Whole tree      12     6     6
+
+    Expected at harvest
+
+    Branch  Size (g)  Grade       Load (kg)  Heavy (kg)  Limit (kg)
+    trunk         10  undersized       0.06        0.06       30.00
+    limb           -  -                0.04        0.04        0.04
+    tip           10  undersized       0.04        0.04        5.00
+
+    Grade       Apples  Weight (kg)  Trays  Value
+    80s           0.00         0.00   0.00  $0.00
+    100s          0.00         0.00   0.00  $0.00
+    120s          0.00         0.00   0.00  $0.00
+    150s          0.00         0.00   0.00  $0.00
+    undersized    6.00         0.06   0.00  $0.00
+    Whole tree    6.00         0.06   0.00  $0.00
+
+    With the fixed counts, no thinning was found that makes this crop worth anything.
+
+    """)
 }
 
 test "fixed apples that a limb can't bear are refused, even if only their margin is over"
@@ -953,6 +1075,108 @@ test "a fixed count isn't refused, though the tip and the trunk can only just be
   })
 }
 
+// These counts are the ones that the search settles on today, and aren't known to be the very best.
+test "where only a plan with two counts can be borne, a short search goes on from it"
+    with scenarios {
+  sides = ["west", "east", "south"].flat_map(side => {
+    [scaffold(side, 25.0, 100)] + laterals(side, 10, 1.6, 40)
+  })
+
+  var described = scaffolds.describe("Three sides, tip alone", sides + [tip(1.1)])
+  described.grades[3].price_per_tray = 36
+  expect_plan(with_spread(described, 0.1), """
+    Thinning plan: Three sides, tip alone
+
+    Branch      Apples  Keep  Pull  What to do
+    trunk            0     0     0  No fruit.
+    west             0     0     0  No fruit.
+    west 1         120    78    42  Leave 2 on each of 38 clusters. Thin the rest to 1.
+    west 2         120    80    40  Thin every cluster to 2.
+    west 3         120    80    40  Thin every cluster to 2.
+    west 4         120    80    40  Thin every cluster to 2.
+    west 5         120    79    41  Leave 2 on each of 39 clusters. Thin the rest to 1.
+    west 6         120    80    40  Thin every cluster to 2.
+    west 7         120    79    41  Leave 2 on each of 39 clusters. Thin the rest to 1.
+    west 8         120    80    40  Thin every cluster to 2.
+    west 9         120    80    40  Thin every cluster to 2.
+    west 10        120    80    40  Thin every cluster to 2.
+    east             0     0     0  No fruit.
+    east 1         120    34    86  Leave 1 on each of 34 clusters. Strip the rest.
+    east 2         120    33    87  Leave 1 on each of 33 clusters. Strip the rest.
+    east 3         120    32    88  Leave 1 on each of 32 clusters. Strip the rest.
+    east 4         120    32    88  Leave 1 on each of 32 clusters. Strip the rest.
+    east 5         120    33    87  Leave 1 on each of 33 clusters. Strip the rest.
+    east 6         120    33    87  Leave 1 on each of 33 clusters. Strip the rest.
+    east 7         120    33    87  Leave 1 on each of 33 clusters. Strip the rest.
+    east 8         120    31    89  Leave 1 on each of 31 clusters. Strip the rest.
+    east 9         120    35    85  Leave 1 on each of 35 clusters. Strip the rest.
+    east 10        120    31    89  Leave 1 on each of 31 clusters. Strip the rest.
+    south            0     0     0  No fruit.
+    south 1        120    34    86  Leave 1 on each of 34 clusters. Strip the rest.
+    south 2        120    32    88  Leave 1 on each of 32 clusters. Strip the rest.
+    south 3        120    31    89  Leave 1 on each of 31 clusters. Strip the rest.
+    south 4        120    31    89  Leave 1 on each of 31 clusters. Strip the rest.
+    south 5        120    32    88  Leave 1 on each of 32 clusters. Strip the rest.
+    south 6        120    35    85  Leave 1 on each of 35 clusters. Strip the rest.
+    south 7        120    33    87  Leave 1 on each of 33 clusters. Strip the rest.
+    south 8        120    32    88  Leave 1 on each of 32 clusters. Strip the rest.
+    south 9        120    30    90  Leave 1 on each of 30 clusters. Strip the rest.
+    south 10       120    34    86  Leave 1 on each of 34 clusters. Strip the rest.
+    tip             30    10    20  Thin every cluster to 1.
+    Whole tree    3630  1457  2173
+
+    Expected at harvest
+
+    Branch     Size (g)  Grade       Load (kg)  Heavy (kg)  Limit (kg)
+    trunk             -  -              198.75      199.84      200.00
+    west              -  -               78.37       78.93      100.00
+    west 1    98 to 105  undersized       7.67        7.85       20.00
+    west 2           96  undersized       7.75        7.92       20.00
+    west 3           96  undersized       7.75        7.92       20.00
+    west 4           96  undersized       7.75        7.92       20.00
+    west 5    97 to 104  undersized       7.71        7.89       20.00
+    west 6           96  undersized       7.75        7.92       20.00
+    west 7    97 to 104  undersized       7.71        7.89       20.00
+    west 8           96  undersized       7.75        7.92       20.00
+    west 9           96  undersized       7.75        7.92       20.00
+    west 10          96  undersized       7.75        7.92       20.00
+    east              -  -               60.32       60.99      100.00
+    east 1          182  100s             6.22        6.43       20.00
+    east 2          184  100s             6.08        6.29       20.00
+    east 3          185  100s             5.93        6.14       20.00
+    east 4          185  100s             5.93        6.14       20.00
+    east 5          184  100s             6.08        6.29       20.00
+    east 6          184  100s             6.08        6.29       20.00
+    east 7          184  100s             6.08        6.29       20.00
+    east 8          186  100s             5.78        5.99       20.00
+    east 9          181  100s             6.36        6.58       20.00
+    east 10         186  100s             5.78        5.99       20.00
+    south             -  -               60.05       60.72      100.00
+    south 1         183  100s             6.24        6.45       20.00
+    south 2         185  100s             5.95        6.16       20.00
+    south 3         187  100s             5.80        6.01       20.00
+    south 4         187  100s             5.80        6.01       20.00
+    south 5         185  100s             5.95        6.16       20.00
+    south 6         182  100s             6.38        6.60       20.00
+    south 7         184  100s             6.10        6.31       20.00
+    south 8         185  100s             5.95        6.16       20.00
+    south 9         188  100s             5.65        5.85       20.00
+    south 10        183  100s             6.24        6.45       20.00
+    tip             103  undersized       1.03        1.10        1.10
+
+    Grade        Apples  Weight (kg)  Trays    Value
+    80s           56.76        12.38   0.69   $24.77
+    100s         457.31        86.12   4.78  $157.88
+    120s         132.78        21.31   1.18   $29.00
+    150s          80.53         9.30   0.52    $7.24
+    undersized   729.62        69.63   0.00    $0.00
+    Whole tree  1457.00       198.75   7.17  $218.89
+
+    With the fixed counts, and the rest thinned only to the cluster maximum and the limbs' limits, it would be worth $218.36.
+
+    """)
+}
+
 fn expect_too_heavy(described: Description, name: Str) {
   with_tool(() => {
     expect run_command("-", input: json.encode(described)) == CommandResult {
@@ -1001,6 +1225,10 @@ test "if no one limb is too weak for its fixed apples, one that's overloaded is 
   ])
   expect limbs.last_too_weak(tree.Tree(described)) is none
   expect_too_heavy(described, "tip")
+  expect_too_heavy(
+    Description { ..described, grades: json.decode<Description>(plain).grades },
+    "tip",
+  )
 }
 
 test "a limb that's too weak for its fixed apple alone gets a plan, if more apples lower its margin"
@@ -1025,6 +1253,19 @@ test "a wrong description exits with 1, and prints no plan" with scenarios {
     scenarios.write_file("latin1.json", [u8(0xe9)])
     expect run_command("latin1.json")
       == CommandResult { exit_code: 1, stderr: "thin: the description isn't UTF-8 text\n" }
+  })
+}
+
+test "a branch that's listed before the one that it grows from is refused" with scenarios {
+  described = packout_tree("Out of order", 2, [
+    Branch { ..branch("tip", "north", 0.1, [3], 1), diameter_mm: 16.0 },
+    Branch { ..branch("north", "trunk", 0.5, [5, 3], 10), diameter_mm: 16.0 },
+  ])
+  with_tool(() => {
+    expect run_command("-", input: json.encode(described)) == CommandResult {
+      exit_code: 1,
+      stderr: "thin: branch \"tip\" grows from \"north\", which isn't listed before it\n",
+    }
   })
 }
 
@@ -1060,8 +1301,9 @@ test "a grade with a blank name is numbered as it's listed, and not by weight" w
 
 test "a wrong command line exits with 2" with scenarios {
   with_tool(() => {
-    expect run_command("x")
-      == CommandResult { exit_code: 2, stderr: "thin: \"x\": no such file or folder\n" }
+    name = each("x", "missing.json")
+    expect run_command(name)
+      == CommandResult { exit_code: 2, stderr: "thin: \"{name}\": no such file or folder\n" }
     expect run_command("").exit_code == 2
     expect run_command("--help").stdout.contains("usage")
   })
