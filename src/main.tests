@@ -2,7 +2,7 @@
 import json
 import server/scenarios { CommandResult, run_command, start_command }
 import ./audit
-import ./crop
+import ./exhaustive
 import ./grades { Grade }
 import ./limbs
 import ./orchard { branch, fixed, with_spread }
@@ -71,7 +71,7 @@ test "any fixed counts are kept and break no limb, or are refused since no thinn
   sample = tree.Tree(described)
   with_tool(() => {
     result = run_command("-", input: json.encode(described))
-    if orchard.can_ever_bear(sample, crop.Crop.fullest(sample)) {
+    if exhaustive.can_ever_bear(sample) {
       expect result.exit_code == 0 and result.stderr == ""
       expect audit.check(described, result.stdout).is_borne
     } else {

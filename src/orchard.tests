@@ -2,7 +2,6 @@
 import random
 import ./crop { Crop }
 import ./grades { Dollars, Grade, Grams }
-import ./limbs
 import ./sizes { SizeSpread }
 import ./tree { Branch, ClusterSize, Description, FixedCount, Growth, Kilograms, Load, Tree }
 
@@ -139,16 +138,4 @@ pub fn any_thinning(tree: Tree, seed: u32) -> Crop {
   }
 
   thinned
-}
-
-// Tries every count on every branch that isn't fixed, from `at` on.
-pub fn can_ever_bear(tree: Tree, given: Crop, at: Size = 0) -> Bool {
-  if at == tree.branches.size { return limbs.can_bear(tree, given) }
-  if tree.is_fixed(at) { return can_ever_bear(tree, given, at + 1) }
-
-  for keep in 0..=crop.capacity(tree, at) {
-    if can_ever_bear(tree, given.keeping(tree, at, keep), at + 1) { return true }
-  }
-
-  false
 }

@@ -1,4 +1,5 @@
 import random
+import ./exhaustive { best_of_all }
 import ./grades { Dollars, Grade, Grams }
 import ./heavy
 import ./model
@@ -48,7 +49,7 @@ test "a branch that's cut off from the rest settles for the grade that it can re
   starved = Branch { ..branch("starved", "trunk", 0.085, [2, 2, 2]), diameter_mm: 0.001 }
   tree = Tree(describe([branch("trunk", none, 1.2, List.filled(20, 3)), starved]))
   expect choose(tree).best.worth(tree) > best_on_the_way_down(tree, least_thinned(tree)).worth(tree)
-  expect choose(tree).best.worth(tree) == best_of_all(tree, Crop.fullest(tree), 0)
+  expect choose(tree).best.worth(tree) == best_of_all(tree)
 }
 
 test "a weak tree's crop is crowded onto one branch, if that saves it from being oversized" {
@@ -69,9 +70,8 @@ test "a weak tree's crop is crowded onto one branch, if that saves it from being
 // On trees this small, the earlier stages leave nothing for the last one to find.
 test "the last stage finds a branch's best count, from too many apples or too few" {
   tree = Tree(describe([branch("trunk", none, 0.3, List.filled(20, 4))]))
-  full = Crop.fullest(tree)
-  start = full.keeping(tree, 0, each(0, 40))
-  expect best_for_branch(tree, start, 0).worth(tree) == best_of_all(tree, full, 0)
+  start = Crop.fullest(tree).keeping(tree, 0, each(0, 40))
+  expect best_for_branch(tree, start, 0).worth(tree) == best_of_all(tree)
 }
 
 // The owner wants the even spread, even where it costs money (NOTES.md).
@@ -83,8 +83,7 @@ test "the spread stays even, on a tree where pulling a single from beside double
   tree = Tree(described)
   chosen = choose(tree).best
   expect chosen.branches[1].clusters.map(cluster => Int(cluster.kept)) == [2, 2, 1]
-  expect chosen.branches[0].kept == 6
-    and chosen.worth(tree) == best_of_all(tree, Crop.fullest(tree), 0)
+  expect chosen.branches[0].kept == 6 and chosen.worth(tree) == best_of_all(tree)
 
   grams = model.apple_grams(described, [[1, 1, 1, 1, 1, 1], [2, 2, 0]])
   worth =
@@ -94,7 +93,7 @@ test "the spread stays even, on a tree where pulling a single from beside double
 
 test "any tree gets a plan, which is never above the best of all" (drawn: DrawnTree) {
   tree = DrawnTree { ..drawn, others: [drawn.others[0], drawn.others[1], none, none, none] }.tree()
-  expect choose(tree).best.worth(tree) <= best_of_all(tree, Crop.fullest(tree), 0)
+  expect choose(tree).best.worth(tree) <= best_of_all(tree)
 }
 
 test "with a spread, apples that all average undersized are thinned for the share that pays" {
@@ -103,7 +102,7 @@ test "with a spread, apples that all average undersized are thinned for the shar
   tree = Tree(with_spread(described, 0.2))
   chosen = choose(tree).best
   expect chosen.worth(tree) > least_thinned(tree).worth(tree)
-  expect chosen.worth(tree) == best_of_all(tree, Crop.fullest(tree), 0)
+  expect chosen.worth(tree) == best_of_all(tree)
 }
 
 test "a branch keeps its fixed count, and the rest is planned around it" {
@@ -115,7 +114,7 @@ test "a branch keeps its fixed count, and the rest is planned around it" {
   ]))
   expect least_thinned(tree).branches.map(own => own.kept) == [16, keep, 10]
   expect choose(tree).best.branches[1].kept == keep
-  expect choose(tree).best.worth(tree) == best_of_all(tree, Crop.fullest(tree), 0)
+  expect choose(tree).best.worth(tree) == best_of_all(tree)
 }
 
 test "a branch is left crowded, if thinning it would make fixed apples too heavy for their limb" {
@@ -124,7 +123,7 @@ test "a branch is left crowded, if thinning it would make fixed apples too heavy
   tree = Tree(describe([trunk, Branch { ..strong, max_load_kg: 0.45 }]))
   chosen = choose(tree).best
   expect chosen.branches[0].kept > kept([trunk, strong])[0] and chosen.loads[1] <= 450
-  expect chosen.worth(tree) == best_of_all(tree, Crop.fullest(tree), 0) > 0
+  expect chosen.worth(tree) == best_of_all(tree) > 0
 }
 
 test "larger apples are pulled, if pulling the smallest would overload a limb with fixed ones" {
@@ -137,7 +136,7 @@ test "larger apples are pulled, if pulling the smallest would overload a limb wi
   ]))
   expect limbs.lighten(tree, Crop.fullest(tree)) fails limbs.Overloaded { limb: 2 }
   expect least_thinned(tree).branches.map(own => own.kept) == [0, 8, 2, 6]
-  expect choose(tree).best.worth(tree) == best_of_all(tree, Crop.fullest(tree), 0)
+  expect choose(tree).best.worth(tree) == best_of_all(tree)
 }
 
 // The search doesn't promise to find a crop that can be borne, so this holds it to what it does
@@ -150,7 +149,7 @@ test "on 2,000 small trees that can barely bear their fixed counts, none is refu
 test "on 60 of those, the plans come close to the best that have the fixed counts" {
   set_time_limit(120s)
   tree = barely_borne(u32(each(0..60)))
-  (worth, best) = (choose(tree).best.worth(tree), best_of_all(tree, Crop.fullest(tree), 0))
+  (worth, best) = (choose(tree).best.worth(tree), best_of_all(tree))
   expect best * 97 <= worth * 100 <= best * 100
 }
 
@@ -210,8 +209,7 @@ fn expect_close_to_best(count: Int, spread: SizeSpread) {
     }
 
     sample = Tree(with_spread(describe(branches), spread))
-    shortfall = 1.0
-      - F64(choose(sample).best.worth(sample)) / F64(best_of_all(sample, Crop.fullest(sample), 0))
+    shortfall = 1.0 - F64(choose(sample).best.worth(sample)) / F64(best_of_all(sample))
     expect 0.0 <= shortfall < 0.03
     total_shortfall += shortfall
   }
@@ -243,7 +241,7 @@ fn tree_with_known_plan(seed: Int) -> (Tree, Crop) {
     if rng.chance(0.5) { 0 } else { max(crop.capacity(unlimited, at) - rng.below(10), 0) }
   })
 
-  known = with_counts(unlimited, counts)
+  known = Crop.up_to(unlimited, counts)
   for at, load in known.loads {
     spare_grams = rng.between(1, if at == 0 { 200 } else { 3_000 })
     branches[at].max_load_kg = tree.Kilograms.units(load.units / 1_000 + spare_grams)
@@ -264,48 +262,5 @@ fn tree_with_known_plan(seed: Int) -> (Tree, Crop) {
   }
 
   sample = Tree(described)
-  (sample, with_counts(sample, counts))
-}
-
-fn with_counts(tree: Tree, counts: [Int]) -> Crop {
-  var thinned = Crop.fullest(tree)
-  for at, keep in counts { thinned = thinned.keeping(tree, at, keep) }
-  thinned
-}
-
-// Tries every count on every branch from `at` on.
-fn best_of_all(tree: Tree, given: Crop, at: Size) -> i128 {
-  if at == tree.branches.size {
-    squares = squared_weights(tree, given)
-    for limb, load in given.loads {
-      margin = 2.0 * F64(tree.growth.size_spread) * F64(squares[limb]).sqrt()
-      if F64(load.units) + margin > F64(tree.branches[limb].max_load_kg.units * 1_000) { return 0 }
-    }
-
-    return given.worth(tree)
-  }
-
-  if tree.is_fixed(at) { return best_of_all(tree, given, at + 1) }
-
-  var best = i128(0)
-  for keep in 0..=crop.capacity(tree, at) {
-    best = max(best, best_of_all(tree, given.keeping(tree, at, keep), at + 1))
-  }
-
-  best
-}
-
-fn squared_weights(tree: Tree, given: Crop) -> List<Int> {
-  var squares = List.filled(given.branches.size, 0)
-  for at, own in given.branches {
-    sum = own.clusters.sum(cluster => cluster.kept * cluster.apple.units * cluster.apple.units)
-    var limb = at
-    loop {
-      squares[limb] += sum
-      if limb == 0 { break }
-      limb = tree.parents[limb]
-    }
-  }
-
-  squares
+  (sample, Crop.up_to(sample, counts))
 }
