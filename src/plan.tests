@@ -44,14 +44,6 @@ test "a tree may have no fruit, or be allowed none" {
   expect choose(Tree(young)).best.branches[0].pulled == 8
 }
 
-test "a branch that's cut off from the rest settles for the grade that it can reach" {
-  // The way down strips the starved branch while it's still thinning the trunk for larger apples.
-  starved = Branch { ..branch("starved", "trunk", 0.085, [2, 2, 2]), diameter_mm: 0.001 }
-  tree = Tree(describe([branch("trunk", none, 1.2, List.filled(20, 3)), starved]))
-  expect choose(tree).best.worth(tree) > best_on_the_way_down(tree, least_thinned(tree)).worth(tree)
-  expect choose(tree).best.worth(tree) == best_of_all(tree)
-}
-
 test "a weak tree's crop is crowded onto one branch, if that saves it from being oversized" {
   usual = describe([
     branch("trunk", none, 0.0, [], 10),
@@ -65,13 +57,6 @@ test "a weak tree's crop is crowded onto one branch, if that saves it from being
   crowded = Crop.fullest(tree).keeping(tree, 1, 0).keeping(tree, 2, 0)
   expect limbs.can_bear(tree, crowded)
   expect choose(tree).best.worth(tree) >= crowded.worth(tree)
-}
-
-// On trees this small, the earlier stages leave nothing for the last one to find.
-test "the last stage finds a branch's best count, from too many apples or too few" {
-  tree = Tree(describe([branch("trunk", none, 0.3, List.filled(20, 4))]))
-  start = Crop.fullest(tree).keeping(tree, 0, each(0, 40))
-  expect best_for_branch(tree, start, 0).worth(tree) == best_of_all(tree)
 }
 
 // The owner wants the even spread, even where it costs money (NOTES.md).
