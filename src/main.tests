@@ -4,6 +4,7 @@ import server/scenarios { CommandResult, run_command, start_command }
 import ./audit
 import ./exhaustive
 import ./grades { Grade }
+import ./lightly_thinned
 import ./limbs
 import ./orchard { branch, fixed, with_spread }
 import ./scaffolds { laterals, scaffold, tip }
@@ -1326,7 +1327,7 @@ test "a damaged description is refused or planned, and never panics" (
   index = Int(position) % input.size
   if new_byte is some(byte) { input[index] = byte } else { input.truncate(index) }
   sample = tree.parse(input.utf8_lossy()) catch _ { return }
-  least = plan.least_thinned(sample)
+  least = lightly_thinned.find(sample).least
   expect report.write(sample, least, least).contains("Whole tree")
 }
 

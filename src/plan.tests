@@ -86,7 +86,7 @@ test "with a spread, apples that all average undersized are thinned for the shar
   described.growth.full_size_grams = 115
   tree = Tree(with_spread(described, 0.2))
   chosen = choose(tree).best
-  expect chosen.worth(tree) > least_thinned(tree).worth(tree)
+  expect chosen.worth(tree) > lightly_thinned.find(tree).least.worth(tree)
   expect chosen.worth(tree) == best_of_all(tree)
 }
 
@@ -97,7 +97,7 @@ test "a branch keeps its fixed count, and the rest is planned around it" {
     fixed(branch("leader", "trunk", 0.3, List.filled(6, 4)), keep),
     branch("side", "trunk", 0.2, List.filled(5, 2)),
   ]))
-  expect least_thinned(tree).branches.map(own => own.kept) == [16, keep, 10]
+  expect lightly_thinned.find(tree).least.branches.map(own => own.kept) == [16, keep, 10]
   expect choose(tree).best.branches[1].kept == keep
   expect choose(tree).best.worth(tree) == best_of_all(tree)
 }
@@ -120,7 +120,7 @@ test "larger apples are pulled, if pulling the smallest would overload a limb wi
     branch("far", "trunk", 3.0, List.filled(10, 1)),
   ]))
   expect limbs.lighten(tree, Crop.fullest(tree)) fails limbs.Overloaded { limb: 2 }
-  expect least_thinned(tree).branches.map(own => own.kept) == [0, 8, 2, 6]
+  expect lightly_thinned.find(tree).least.branches.map(own => own.kept) == [0, 8, 2, 6]
   expect choose(tree).best.worth(tree) == best_of_all(tree)
 }
 
@@ -128,7 +128,7 @@ test "larger apples are pulled, if pulling the smallest would overload a limb wi
 // today.
 test "on 2,000 small trees that can barely bear their fixed counts, none is refused" {
   set_time_limit(120s)
-  for seed in u32(0)..2_000 { expect least_thinned(barely_borne(seed)) succeeds }
+  for seed in u32(0)..2_000 { expect lightly_thinned.find(barely_borne(seed)) succeeds }
 }
 
 test "on 60 of those, the plans come close to the best that have the fixed counts" {
