@@ -129,6 +129,9 @@ pub fn capacity(tree: Tree, at: Size) -> Int {
   thinning.capacity(tree.branches[at].clusters, tree.max_per_cluster)
 }
 
+// Whether a search may change a branch's count: it isn't fixed, and can keep some apples.
+pub fn is_open(tree: Tree, at: Size) -> Bool { not tree.is_fixed(at) and capacity(tree, at) > 0 }
+
 // Returns the crop if the only thinning is to the fixed counts and the grower's maximum.
 pub fn Crop.fullest(tree: Tree) -> Crop {
   claim is_crop_of(tree, result)
@@ -137,11 +140,7 @@ pub fn Crop.fullest(tree: Tree) -> Crop {
       or branch.kept == thinning.kept_at_level(tree.branches[at].clusters, tree.max_per_cluster)
   }
 
-  branches = List.filled_by(tree.branches.size, at => {
-    thin(tree, at, tree.branches[at].keep else capacity(tree, at))
-  })
-
-  ripen(tree, branches)
+  Crop.up_to(tree, List.filled(tree.branches.size, Int.max_value()))
 }
 
 // Returns the crop if each branch that isn't fixed keeps its count, or as many as it can.

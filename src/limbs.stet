@@ -198,19 +198,15 @@ pub fn pull_one(tree: Tree, current: Crop, limb: Size, order: Order) -> Crop? {
 
   claim if result is none { has_only_fixed_apples(tree, current, limb) }
 
-  var is_on_limb = List.filled(tree.branches.size, false), chosen: (Grams, Size)? = none
+  is_on_limb = branches_on(tree, limb)
+  var chosen: (Grams, Size)? = none
   for at in limb..tree.branches.size {
-    invariant every done in 0..is_on_limb.size {
-      is_on_limb[done] == (done < at and crop.is_on(tree.parents, done, limb))
-    }
-
     invariant if chosen is none {
       every done in 0..min(at, is_on_limb.size) {
         not is_on_limb[done] or tree.is_fixed(done) or crop.is_bare(current.branches[done])
       }
     }
 
-    is_on_limb[at] = at == limb or is_on_limb[tree.parents[at]]
     if not is_on_limb[at] or tree.is_fixed(at) { continue }
     apple = current.branches[at].smallest_apple() else continue
     if chosen is some((other, _)) and not goes_before(order, apple, other) { continue }

@@ -158,7 +158,7 @@ pub fn open_branches(tree: Tree) -> List<Size> {
 
   var open = List<Size>()
   for at in 0..tree.branches.size {
-    if crop.capacity(tree, at) > 0 and not tree.is_fixed(at) { open.push(at) }
+    if crop.is_open(tree, at) { open.push(at) }
   }
 
   open

@@ -122,20 +122,16 @@ fn all_counts(tree: Tree, group: Group, is_near: Bool) -> Span {
   Span { low: 0, high }
 }
 
-// A description doesn't say which limbs are scaffolds. So each limb that carries a fixed branch
+// A description doesn't say which limbs are scaffolds. So each limb that leads to a `keep`
 // makes a group of all that grows from it, both with its own clusters and without them. Those
 // that grow from the trunk make one together too, in case several have weak limbs.
 fn groups(tree: Tree) -> List<Group> {
   size = tree.branches.size
-  var carries_fixed = List.filled_by(size, at => tree.is_fixed(at))
-  for at in reverse 1..size {
-    if carries_fixed[at] { carries_fixed[tree.parents[at]] = true }
-  }
-
-  is_open = List.filled_by(size, at => not tree.is_fixed(at) and crop.capacity(tree, at) > 0)
+  leads_to_keep = limbs_leading_to_a_keep(tree)
+  is_open = List.filled_by(size, at => crop.is_open(tree, at))
   var found = Set<Group>(), together = List.filled(size, false)
   for limb in 0..size {
-    if not carries_fixed[limb] { continue }
+    if not leads_to_keep[limb] { continue }
     is_on_limb = limbs.branches_on(tree, limb)
     found.add(List.filled_by(size, at => is_open[at] and is_on_limb[at]))
     found.add(List.filled_by(size, at => is_open[at] and is_on_limb[at] and at != limb))
@@ -146,4 +142,15 @@ fn groups(tree: Tree) -> List<Group> {
 
   found.add(together)
   found.keys().filter(group => group.has(true))
+}
+
+// Returns, for each limb, whether it or a branch beyond it has a `keep`. A `keep` of 0 counts too,
+// so a stripped branch makes groups, though it has no fixed apples to overload a limb with.
+fn limbs_leading_to_a_keep(tree: Tree) -> List<Bool> {
+  var leads_to_keep = List.filled_by(tree.branches.size, at => tree.is_fixed(at))
+  for at in reverse 1..tree.branches.size {
+    if leads_to_keep[at] { leads_to_keep[tree.parents[at]] = true }
+  }
+
+  leads_to_keep
 }

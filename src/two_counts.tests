@@ -17,6 +17,13 @@ test "a scaffold's own clusters may go with its laterals or with the rest" {
   ]
 }
 
+test "a keep of 0 makes the same groups as any other" {
+  west = [scaffold("west", 20.0, 100, clusters: 5)] + laterals("west", 2, 0.1, 5)
+  east = [scaffold("east", 20.0, 100, clusters: 5)]
+  stripped = scaffolds.describe("Stripped", west + east + [orchard.fixed(tip(1), 0)])
+  expect groups(Tree(stripped)) == groups(Tree(scaffolds.describe("Kept", west + east + [tip(1)])))
+}
+
 test "of a million pairs of counts, the few that pay are found" {
   sides = ["west", "east"].flat_map(side => {
     [scaffold(side, 40.0, 100)] + laterals(side, 1, 8.0, 500, max_load_kg: 100)
