@@ -72,8 +72,10 @@ pub fn squared_margins(tree: Tree, branches: [BranchCrop]) -> List<i128> {
   totals.map(total => twice_spread * twice_spread * total)
 }
 
-// Returns each limb's heavy load, for the report. Rounding down to a milligram doesn't change which
-// hundredth of a kilogram is nearest.
+// Returns each limb's heavy load, rounded down to a milligram. That's close enough for the report,
+// which shows the nearest hundredth of a kilogram, and for the search to tell how far a crop is
+// over its limits. Whether it's over them at all is decided from the squared margins, with no
+// rounding.
 pub fn loads(tree: Tree, picked: Crop) -> List<Grams> {
   proved require is_crop_of(tree, picked)
   claim result.size == tree.branches.size

@@ -109,7 +109,7 @@ pub fn excess(tree: Tree, current: Crop) -> Int {
 
   var total = 0
   for limb, load in heavy.loads(tree, current) {
-    total += max(load.units - tree.branches[limb].max_load_kg.units * 1_000, 0)
+    total += max((load - tree.branches[limb].max_load()).units, 0)
   }
 
   total
@@ -120,17 +120,24 @@ pub fn outermost_overloaded(tree: Tree, current: Crop) -> Size? {
   proved require is_crop_of(tree, current)
   claim (result is none) == is_borne(tree, current)
 
-  has_spread = tree.growth.size_spread > 0
-  squared_margins = if has_spread { heavy.squared_margins(tree, current.branches) } else { [] }
-  for limb, load in reverse current.loads {
-    if is_over(tree, limb, load, if has_spread { squared_margins[limb] } else { 0 }) { return limb }
+  // With no spread, a heavy load is just the load. The search weighs every crop that it tries, so
+  // it's worth skipping the margins then.
+  if tree.growth.size_spread == 0 {
+    for limb, load in reverse current.loads {
+      if load > tree.branches[limb].max_load() { return limb }
+    }
+  } else {
+    squared_margins = heavy.squared_margins(tree, current.branches)
+    for limb, load in reverse current.loads {
+      if is_over(tree, limb, load, squared_margins[limb]) { return limb }
+    }
   }
 
   none
 }
 
 fn is_over(tree: Tree, limb: Size, load: Grams, squared_margin: i128) -> Bool {
-  room = Grams(tree.branches[limb].max_load_kg.units) - load
+  room = tree.branches[limb].max_load() - load
   if room < 0 { return true }
 
   micrograms = i128(room.units * 1_000)

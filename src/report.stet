@@ -111,7 +111,7 @@ fn size_row(tree: Tree, chosen: Crop, at: Size, heavy_load: Grams) -> Row {
   (sizes, grade_names) = size_range(tree, chosen.branches[at])
   var row: Row = [branch.name, sizes, grade_names, kilograms(chosen.loads[at])]
   if tree.growth.size_spread > 0 { row.push(kilograms(heavy_load)) }
-  row.push(kilograms(Grams(branch.max_load_kg.units)))
+  row.push(kilograms(branch.max_load()))
   row
 }
 

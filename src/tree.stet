@@ -3,7 +3,7 @@
 import json { Json }
 import scan
 import unicode
-import ./grades { AppleWeight, BadName, Grade, Grades, SameWeight }
+import ./grades { AppleWeight, BadName, Grade, Grades, Grams, SameWeight }
 import ./sizes { SizeSpread }
 import ./thinning
 
@@ -44,6 +44,13 @@ pub data Branch {
   max_load_kg: Load,  // This has no default, so that a limb is never unlimited by an oversight.
   clusters: List<ClusterSize> = [],
   keep: FixedCount? = none,
+}
+
+// Returns `max_load_kg` in grams, which is what loads are weighed in.
+pub fn Branch.max_load(self) -> Grams {
+  claim result.units == @max_load_kg.units * 1_000
+
+  Grams.units(@max_load_kg.units * 1_000)
 }
 
 pub data Description {

@@ -8,7 +8,9 @@ import ./grades { Worth }
 import ./limbs { is_borne }
 import ./tree { Tree }
 
-// Each halving tries about one new pair of counts, so this covers one group's counts below 100.
+// The search stops after this many halvings, which all the groups share. Trying every pair of
+// counts takes about one halving for each pair. So this is enough for all the pairs from 0 to 99 if
+// there's just one group, and with more groups or higher counts some pairs go untried.
 const max_halvings = 10_000
 
 // A limit can leave only a thin strip of plans that pay, so a region that it crosses is searched
@@ -24,9 +26,12 @@ data Span { low: Int, high: Int }
 // The pairs of counts for one of the groups. The corners have been tried.
 data Region { group: Size, near: Span, rest: Span, priority: F64 = 0.0 }
 
+// A count for the branches in one of the groups, and a count for the rest.
+data Pair { group: Size, near: Int, rest: Int }
+
 data Search {
   groups: List<Group>,
-  overloaded: Map<(Size, Int, Int), Size?> = Map(),  // the limb, if any, for each pair that's tried
+  tried: Map<Pair, Size?> = Map(),  // each pair so far, and the limb that it overloads, if any
   regions: Heap<Region> = Heap(),
   best: Crop? = none,
   best_worth: Worth = 0,
@@ -76,11 +81,12 @@ fn Search.add(edit self, tree: Tree, region: Region) {
 fn Search.try_pair(edit self, tree: Tree, group: Size, near: Int, rest: Int) -> Size? {
   claim if (old self).has_borne_best(tree) { @has_borne_best(tree) }
 
-  if @overloaded.get((group, near, rest)) is some(known) { return known }
+  pair = Pair { group, near, rest }
+  if @tried.get(pair) is some(known) { return known }
 
   candidate = Crop.up_to(tree, @groups[group].map(is_near => if is_near { near } else { rest }))
   limb = limbs.outermost_overloaded(tree, candidate)
-  @overloaded[(group, near, rest)] = limb
+  @tried[pair] = limb
   if limb is not none { return limb }
 
   worth = candidate.worth(tree)
