@@ -1,5 +1,6 @@
+import ./generated { DrawnTree, any_thinning, varied }
 import ./model
-import ./orchard { DrawnTree, any_thinning, branch, describe, varied, with_spread }
+import ./orchard { branch, describe, with_spread }
 import ./tree { Branch, Description }
 
 fn apples(crop: Crop, at: Size) -> List<Grams> {

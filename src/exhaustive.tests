@@ -3,7 +3,8 @@ import ./crop { Crop }
 import ./grades { Worth }
 import ./limbs
 import ./orchard { branch, fixed }
-import ./tree { Tree }
+import ./scaffolds { most_on, with_all_fixed }
+import ./tree { Description, FixedCount, Tree }
 
 // Returns the most that any evenly spread plan with the fixed counts is worth, within the limits.
 pub fn best_of_all(tree: Tree) -> Worth {
@@ -17,6 +18,21 @@ pub fn best_of_all(tree: Tree) -> Worth {
 
 pub fn can_ever_bear(tree: Tree) -> Bool {
   EveryCrop(tree).any(given => limbs.can_bear(tree, given))
+}
+
+// Tries every count on the west laterals with every count on the others, by fixing them all.
+// Returns the most that any such plan is worth, or none if the tree can't bear one.
+pub fn best_with_two_counts(described: Description) -> Worth? {
+  var best: Worth? = none
+  for west in 0..=most_on(described, "west 1") {
+    for rest in 0..=most_on(described, "east 1") {
+      sample = Tree(with_all_fixed(described, FixedCount(west), FixedCount(rest)))
+      planned = Crop.fullest(sample)
+      if limbs.can_bear(sample, planned) { best = max(best else 0, planned.worth(sample)) }
+    }
+  }
+
+  best
 }
 
 // Goes through every count on every branch that isn't fixed, as an odometer does.

@@ -1,4 +1,5 @@
-import ./orchard { DrawnTree, any_thinning, branch, describe, fixed, varied, with_spread }
+import ./generated { DrawnTree, any_thinning, varied }
+import ./orchard { branch, describe, fixed, with_spread }
 import ./sizes { SizeSpread }
 import ./tree { Branch, Load }
 

@@ -3,6 +3,7 @@ import json
 import server/scenarios { CommandResult, run_command, start_command }
 import ./audit
 import ./exhaustive
+import ./generated
 import ./grades { Grade }
 import ./lightly_thinned
 import ./limbs
@@ -42,7 +43,7 @@ test "the examples' plans stand up to an audit" {
 
 test "a worker who follows any printed plan gets its harvest, and breaks no limb" (seed: u32)
     with scenarios {
-  described = orchard.varied(seed)
+  described = generated.varied(seed)
   with_tool(() => {
     result = run_command("-", input: json.encode(described))
     expect result.exit_code == 0 and result.stderr == ""
@@ -55,7 +56,7 @@ test "with a spread of sizes, any printed plan has room for its heavy loads" (
   spread: SizeSpread,
   trees: tree.TreeCount?,
 ) with scenarios {
-  described = Description { ..with_spread(orchard.varied(seed), spread), trees }
+  described = Description { ..with_spread(generated.varied(seed), spread), trees }
   with_tool(() => {
     result = run_command("-", input: json.encode(described))
     expect result.exit_code == 0 and result.stderr == ""
@@ -68,7 +69,7 @@ test "any fixed counts are kept and break no limb, or are refused since no thinn
   keeps_seed: u32,
   spread: SizeSpread,
 ) with scenarios {
-  described = orchard.with_any_keeps(with_spread(orchard.varied(seed), spread), keeps_seed)
+  described = generated.with_any_keeps(with_spread(generated.varied(seed), spread), keeps_seed)
   sample = tree.Tree(described)
   with_tool(() => {
     result = run_command("-", input: json.encode(described))
@@ -573,7 +574,7 @@ test "the number of trees never changes the plan" (
   trees: tree.TreeCount,
   spread: SizeSpread,
 ) {
-  one = with_spread(orchard.varied(seed), spread)
+  one = with_spread(generated.varied(seed), spread)
   expect plan.choose(tree.Tree(Description { ..one, trees })).best
     == plan.choose(tree.Tree(one)).best
 }

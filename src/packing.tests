@@ -1,5 +1,6 @@
 import ./crop { Cluster, Crop }
-import ./orchard { DrawnTree, any_thinning, branch, describe, varied, with_spread }
+import ./generated { DrawnTree, any_thinning, varied }
+import ./orchard { branch, describe, with_spread }
 import ./sizes { SizeSpread }
 import ./tree { Branch }
 

@@ -1,10 +1,8 @@
-import random
 import ./exhaustive { best_of_all }
-import ./grades { Dollars, Grade, Grams }
-import ./heavy
+import ./generated { DrawnTree }
+import ./grades { Grade, Grams }
 import ./model
-import ./orchard { DrawnTree, branch, describe, fixed, with_spread }
-import ./scaffolds
+import ./orchard { branch, describe, fixed, with_spread }
 import ./sizes { SizeSpread }
 import ./tree { Branch, Description }
 
@@ -128,44 +126,30 @@ test "larger apples are pulled, if pulling the smallest would overload a limb wi
 // today.
 test "on 2,000 small trees that can barely bear their fixed counts, none is refused" {
   set_time_limit(120s)
-  for seed in u32(0)..2_000 { expect lightly_thinned.find(barely_borne(seed)) succeeds }
+  for seed in u32(0)..2_000 {
+    expect lightly_thinned.find(generated.barely_borne(seed)) succeeds
+  }
 }
 
 test "on 60 of those, the plans come close to the best that have the fixed counts" {
   set_time_limit(120s)
-  tree = barely_borne(u32(each(0..60)))
+  tree = generated.barely_borne(u32(each(0..60)))
   (worth, best) = (choose(tree).best.worth(tree), best_of_all(tree))
   expect best * 97 <= worth * 100 <= best * 100
 }
 
-// Draws a thinning, fixes some of its counts, and gives most limbs a limit that it only just meets.
-fn barely_borne(seed: u32) -> Tree {
-  var described = with_spread(orchard.varied(seed), if seed % 2 == 0 { 0 } else { 0.2 })
-  var rng = random.new(Int(seed) + 1)
-  unfixed = Tree(described)
-  known = orchard.any_thinning(unfixed, u32(rng.below(1_000_000)))
-  for at, load in heavy.loads(unfixed, known) {
-    edit own = described.branches[at]
-    if rng.chance(0.4) { own.keep = tree.FixedCount(known.branches[at].kept) }
-    spare_grams = if rng.chance(0.7) { rng.between(1, 10) } else { 9_000 }
-    own.max_load_kg = tree.Kilograms.units(load.units / 1_000 + spare_grams)
-  }
-
-  Tree(described)
-}
-
 test "on 40 heavy crops with a weak tip, no plan is far behind the best that has two counts" {
   set_time_limit(120s)
-  expect_close_to_two_counts(scaffolds.with_weak_tip(each(0..40)))
+  expect_close_to_two_counts(generated.with_weak_tip(each(0..40)))
 }
 
 test "on 30 that a plan with two counts can only just bear, none is refused or far behind" {
   set_time_limit(120s)
-  expect_close_to_two_counts(scaffolds.with_weak_tip_and_trunk(each(0..30)))
+  expect_close_to_two_counts(generated.with_weak_tip_and_trunk(each(0..30)))
 }
 
 fn expect_close_to_two_counts(described: Description) {
-  best = scaffolds.best_with_two_counts(described) else panic("it was drawn around such a plan")
+  best = exhaustive.best_with_two_counts(described) else panic("it was drawn around such a plan")
   sample = Tree(described)
   expect choose(sample).best.worth(sample) * 100 >= best * 97
 }
@@ -181,19 +165,10 @@ test "on 30 small trees with a spread of sizes, they come as close" {
   expect_close_to_best(30, 0.15)
 }
 
-fn expect_close_to_best(count: Int, spread: SizeSpread) {
-  var rng = random.new(1), total_shortfall = 0.0
-  for _ in 0..count {
-    var branches: List<Branch> = [branch("0", none, 0.0, [])]
-    for at in 1..=4 {
-      clusters = List.filled_by(rng.between(2, 5), _ => tree.ClusterSize(rng.between(1, 5)))
-      leaf_m2 = F64(clusters.size) * (0.02 + 0.06 * rng.float())
-      limit = tree.Kilograms.units(rng.between(300, 3_000))
-      made = branch("{at}", "{rng.below(at)}", leaf_m2, clusters, limit)
-      branches.push(Branch { ..made, diameter_mm: F64(rng.between(6, 20)) })
-    }
-
-    sample = Tree(with_spread(describe(branches), spread))
+fn expect_close_to_best(count: Size, spread: SizeSpread) {
+  var total_shortfall = 0.0
+  for described in generated.small_trees(count) {
+    sample = Tree(with_spread(described, spread))
     shortfall = 1.0 - F64(choose(sample).best.worth(sample)) / F64(best_of_all(sample))
     expect 0.0 <= shortfall < 0.03
     total_shortfall += shortfall
@@ -206,46 +181,7 @@ fn expect_close_to_best(count: Int, spread: SizeSpread) {
 test "on 40 trees whose prices rise and fall, no plan is far behind a known one" {
   set_time_limit(120s)
   seed = each(0..40)
-  (sample, known) = tree_with_known_plan(seed)
+  (sample, known) = generated.with_known_plan(seed)
   expect limbs.can_bear(sample, known)
   expect choose(sample).best.worth(sample) * 100 >= known.worth(sample) * 97
-}
-
-// Draws a thinning, and then limits that it meets and a markdown that it just escapes.
-fn tree_with_known_plan(seed: Int) -> (Tree, Crop) {
-  var rng = random.new(seed), branches: List<Branch> = [branch("0", none, 0.0, [])]
-  for at in 1..=rng.between(4, 8) {
-    clusters = List.filled_by(rng.between(6, 18), _ => tree.ClusterSize(rng.between(1, 5)))
-    leaf_m2 = F64(clusters.size) * (0.02 + 0.08 * rng.float())
-    made = branch("{at}", "{rng.below(at)}", leaf_m2, clusters)
-    branches.push(Branch { ..made, diameter_mm: F64(rng.between(8, 25)) })
-  }
-
-  unlimited = Tree(describe(branches))
-  counts = List.filled_by(branches.size, at => {
-    if rng.chance(0.5) { 0 } else { max(crop.capacity(unlimited, at) - rng.below(10), 0) }
-  })
-
-  known = Crop.up_to(unlimited, counts)
-  for at, load in known.loads {
-    spare_grams = rng.between(1, if at == 0 { 200 } else { 3_000 })
-    branches[at].max_load_kg = tree.Kilograms.units(load.units / 1_000 + spare_grams)
-  }
-
-  var described = describe(branches)
-  for edit grade in described.grades {
-    grade.price_per_tray = Dollars.units(rng.between(1_500, 4_000))
-  }
-
-  fruiting = known.branches.flat_map(own => own.clusters).filter(cluster => cluster.kept > 0)
-  if fruiting.map(cluster => cluster.apple).max() is some(largest) {
-    described.grades.push(Grade {
-      name: "oversized",
-      from_grams: largest + Grams.units(rng.between(1, 10_000)),
-      price_per_tray: Dollars.units(rng.below(2_500)),
-    })
-  }
-
-  sample = Tree(described)
-  (sample, Crop.up_to(sample, counts))
 }

@@ -1,5 +1,6 @@
 import ./audit
-import ./orchard { any_thinning, branch, describe, varied, with_spread }
+import ./generated { any_thinning, varied }
+import ./orchard { branch, describe, with_spread }
 import ./sizes { SizeSpread }
 import ./tree { Branch, Description }
 

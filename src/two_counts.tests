@@ -1,10 +1,11 @@
+import ./generated
 import ./grades { Grade }
 import ./orchard
 import ./scaffolds { laterals, scaffold, tip }
-import ./tree { Branch, FixedCount, Kilograms }
+import ./tree { Branch, FixedCount }
 
 test "a tree with no keep isn't searched" (seed: u32) {
-  expect best(Tree(orchard.varied(seed))) is none
+  expect best(Tree(generated.varied(seed))) is none
 }
 
 test "a scaffold's own clusters may go with its laterals or with the rest" {
@@ -36,7 +37,7 @@ test "of a million pairs of counts, the few that pay are found" {
   // One more apple on the east side would be undersized, and thinning far overloads the tip.
   from_grams = known.branches[4].clusters[0].apple
   described.grades = [Grade { name: "only", from_grams, price_per_tray: 30 }]
-  described.branches[5].max_load_kg = Kilograms.units(known.loads[5].units / 1_000 + 1)
+  described.branches[5].max_load_kg = orchard.limit_above(known.loads[5], 1)
   sample = Tree(described)
   expect best(sample) is some(found) and found.worth(sample) >= known.worth(sample) > 0
 }
