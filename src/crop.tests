@@ -7,6 +7,19 @@ fn apples(crop: Crop, at: Size) -> List<Grams> {
   crop.branches[at].clusters.map(cluster => Grams(cluster.apple))
 }
 
+// Weights are rounded to milligrams, so the grams of sugar in the fruit are only known to a range.
+data Eaten { at_least: F64, at_most: F64 }
+
+fn sugar_eaten(tree: Tree, crop: Crop) -> Eaten {
+  kept = crop.branches.sum(own => own.kept)
+  gained_grams = F64(crop.loads[0] - tree.growth.fruitlet_grams * kept)
+  rounding = 0.0005 * F64(kept)
+  Eaten {
+    at_least: (gained_grams - rounding) * tree.growth.sugar_fraction,
+    at_most: (gained_grams + rounding) * tree.growth.sugar_fraction,
+  }
+}
+
 test "a single's weight matches one worked out by hand" {
   // The leaves send 0.6875 * (1 - level), and the apple takes 0.375 * 1.1 * level / (level + 0.1).
   // Those are equal at 0.5, where it gains 250 g * 0.55 / 0.6.
@@ -108,15 +121,6 @@ test "a limb's load is every apple that's beyond it" (drawn: DrawnTree) {
   expect crop.loads == loads
 }
 
-test "the fruit holds no more new sugar than the leaves could make" (drawn: DrawnTree) {
-  tree = drawn.tree()
-  crop = Crop.fullest(tree)
-  kept = crop.branches.sum(own => own.kept)
-  gained_grams = F64(crop.loads[0]) - 10.0 * F64(kept)
-  rounding = 0.0005 * F64(kept)
-  expect (gained_grams - rounding) * 0.15 <= tree.branches.sum(own => own.leaf_m2) * 6.0 * 100.0
-}
-
 test "a branch is worth the sum of its apples, however many different counts its clusters keep" {
   clusters = List.filled_by(60, at => ClusterSize(at * 7 % 20 + 1))
   described = Description {
@@ -131,17 +135,10 @@ test "a branch is worth the sum of its apples, however many different counts its
   })
 }
 
-// Weights are rounded to milligrams, so the grams of sugar in the fruit are only known to a range.
-data Eaten { at_least: F64, at_most: F64 }
-
-fn sugar_eaten(tree: Tree, crop: Crop) -> Eaten {
-  kept = crop.branches.sum(own => own.kept)
-  gained_grams = F64(crop.loads[0] - tree.growth.fruitlet_grams * kept)
-  rounding = 0.0005 * F64(kept)
-  Eaten {
-    at_least: (gained_grams - rounding) * tree.growth.sugar_fraction,
-    at_most: (gained_grams + rounding) * tree.growth.sugar_fraction,
-  }
+test "the fruit holds no more new sugar than the leaves could make" (drawn: DrawnTree) {
+  tree = drawn.tree()
+  expect sugar_eaten(tree, Crop.fullest(tree)).at_least
+    <= tree.branches.sum(own => own.leaf_m2) * 6.0 * 100.0
 }
 
 test "the fruit gets no more sugar than the sunlit leaves supply" (seed: u32, thinning_seed: u32) {

@@ -15,6 +15,10 @@ pub fn branch(
 
 pub fn fixed(free: Branch, keep: FixedCount) -> Branch { Branch { ..free, keep } }
 
+// Puts a branch on wood so thin that next to no sugar passes, so its apples have only its own
+// leaves.
+pub fn cut_off(joined: Branch) -> Branch { Branch { ..joined, diameter_mm: 0.001 } }
+
 pub fn describe(branches: [Branch]) -> Description {
   Description {
     name: "Test",

@@ -1,6 +1,6 @@
 import ./crop { Cluster, Crop }
 import ./generated { DrawnTree, any_thinning, varied }
-import ./orchard { branch, describe, with_spread }
+import ./orchard { branch, cut_off, describe, with_spread }
 import ./sizes { SizeSpread }
 import ./tree { Branch }
 
@@ -56,12 +56,7 @@ test "with a spread the bins add up exactly too, and none is negative" (
 
 test "a crop is packed into a bin for each grade, and one for the whole tree" {
   // With sugar to spare, a single is 260 g. Those beyond wood that's too thin stay at 10 g.
-  starved = Branch {
-    ..branch("starved", "trunk", 0.0, [2, 1]),
-    diameter_mm: 0.001,
-    length_m: 10_000.0,
-  }
-
+  starved = Branch { ..cut_off(branch("starved", "trunk", 0.0, [2, 1])), length_m: 10_000.0 }
   tree = Tree(describe([branch("trunk", none, 10_000.0, [1]), starved]))
   expect pack(tree, Crop.fullest(tree)) == Packout {
     graded: [Bin {}, Bin {}, Bin { apples: 1, weight: 260, worth: 260_000 * 3_600 }],

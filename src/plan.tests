@@ -2,7 +2,7 @@ import ./exhaustive { best_of_all }
 import ./generated { DrawnTree }
 import ./grades { Grade, Grams }
 import ./model
-import ./orchard { branch, describe, fixed, with_spread }
+import ./orchard { branch, cut_off, describe, fixed, with_spread }
 import ./sizes { SizeSpread }
 import ./tree { Branch, Description }
 
@@ -32,7 +32,7 @@ test "no work is asked for if no thinning would pay" {
 
 test "small apples stay, if pulling one large one makes room for them all" {
   // The trunk's three apples weigh about 260 g each, and the starved ones 10 g.
-  starved = Branch { ..branch("starved", "trunk", 0.0, [2, 2, 2]), diameter_mm: 0.001 }
+  starved = cut_off(branch("starved", "trunk", 0.0, [2, 2, 2]))
   expect kept([branch("trunk", none, 9.0, [1, 1, 1], 0.7), starved]) == [2, 6]
 }
 
@@ -113,7 +113,7 @@ test "larger apples are pulled, if pulling the smallest would overload a limb wi
   // The near branch's apples are the smallest, and they're all that holds the weak tip's back.
   tree = Tree(describe([
     branch("trunk", none, 0.0, [], 2.5),
-    Branch { ..branch("near", "trunk", 0.2, List.filled(8, 1)), diameter_mm: 0.001 },
+    cut_off(branch("near", "trunk", 0.2, List.filled(8, 1))),
     fixed(branch("tip", "near", 0.0, [1, 1], 0.18), 2),
     branch("far", "trunk", 3.0, List.filled(10, 1)),
   ]))

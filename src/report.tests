@@ -1,6 +1,6 @@
 import ./audit
 import ./generated { any_thinning, varied }
-import ./orchard { branch, describe, with_spread }
+import ./orchard { branch, cut_off, describe, with_spread }
 import ./sizes { SizeSpread }
 import ./tree { Branch, Description }
 
@@ -13,7 +13,7 @@ fn unthinned(branches: [Branch]) -> Text {
 // With sugar to spare, the 2 singles are 259.999 g and the 8 doubles are 241.48 g, which is 2.452
 // kg at $2 a kilogram. The shaded branch's wood is too thin to feed it.
 test "a report that was worked out by hand" {
-  starved = Branch { ..branch("shaded", "trunk", 0.0, [3], 0.5), diameter_mm: 0.001 }
+  starved = cut_off(branch("shaded", "trunk", 0.0, [3], 0.5))
   expect unthinned([branch("trunk", none, 10_000.0, [1, 1, 5, 2, 2, 4], 9), starved]) == """
     Thinning plan: Test
 

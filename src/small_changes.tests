@@ -1,11 +1,10 @@
 import ./exhaustive { best_of_all }
-import ./orchard { branch, describe }
+import ./orchard { branch, cut_off, describe }
 import ./plan
-import ./tree { Branch }
 
 test "a branch that's cut off from the rest settles for the grade that it can reach" {
   // The way down strips the starved branch while it's still thinning the trunk for larger apples.
-  starved = Branch { ..branch("starved", "trunk", 0.085, [2, 2, 2]), diameter_mm: 0.001 }
+  starved = cut_off(branch("starved", "trunk", 0.085, [2, 2, 2]))
   tree = Tree(describe([branch("trunk", none, 1.2, List.filled(20, 3)), starved]))
   planned = plan.choose(tree)
   expect planned.best.worth(tree) > best_on_the_way_down(tree, planned.least).worth(tree)
