@@ -2,10 +2,11 @@
 // shouldn't alter which numbers are drawn, or their order.
 import random
 import ./crop { Crop }
+import ./examples { like_plain }
 import ./grades { Dollars, Grade, Grams }
 import ./heavy
 import ./orchard { branch, describe, limit_above, with_spread }
-import ./scaffolds { laterals, most_on, scaffold, tip, with_all_fixed }
+import ./scaffolds { laterals, most_on, scaffold, strong_trunk, tip, with_all_fixed }
 import ./tree { Branch, ClusterSize, Description, FixedCount, Growth, Kilograms, Tree }
 
 type Apples = Int where 1 <= it <= 5
@@ -216,7 +217,7 @@ fn draw_scaffolds(edit rng: random.Rng) -> Description {
   }
 
   sides.push(Branch { ..tip(10), grows_from: if rng.chance(0.7) { "west" } else { "west 1" } })
-  var described = scaffolds.describe("Drawn", sides)
+  var described = like_plain("Drawn", [strong_trunk()] + sides)
   described.branches[0].max_load_kg = 1_000
   described.grades = copy described.grades[rng.below(3)..]
   if rng.chance(0.3) { described.growth.size_spread = 0.1 }

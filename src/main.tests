@@ -2,43 +2,32 @@
 import json
 import server/scenarios { CommandResult, run_command, start_command }
 import ./audit
+import ./examples { like_plain, plain_json, plain_plan, young_json, young_plan }
 import ./exhaustive
 import ./generated
 import ./grades { Grade }
 import ./lightly_thinned
 import ./limbs
-import ./orchard { branch, fixed, with_spread }
-import ./scaffolds { laterals, scaffold, tip }
+import ./orchard { bare_trunk, branch, fixed, with_spread }
+import ./scaffolds { laterals, scaffold, strong_trunk, tip }
 import ./sizes { SizeSpread }
 import ./tree { Branch, Description, FixedCount }
 
-const example: Str = embed "../examples/young-tree.json"
-const example_plan: Str = embed "../examples/young-tree.txt"
-
-// The same tree, with no spread of sizes and no block.
-const plain: Str = embed "../examples/plain-tree.json"
-const plain_plan: Str = embed "../examples/plain-tree.txt"
-
 fn with_tool(scene: fn()) {
-  scenarios.run(main, autostart: false, files: [("tree.json", example)], scene)
+  scenarios.run(main, autostart: false, files: [("tree.json", young_json)], scene)
 }
 
 test "the example's plan is printed, from a file or standard input" with scenarios {
   with_tool(() => {
-    expect run_command("tree.json") == CommandResult { stdout: example_plan }
-    expect run_command("-", input: example) == CommandResult { stdout: example_plan }
+    expect run_command("tree.json") == CommandResult { stdout: young_plan }
+    expect run_command("-", input: young_json) == CommandResult { stdout: young_plan }
   })
 }
 
 test "the plain example's plan is printed" with scenarios {
   with_tool(() => {
-    expect run_command("-", input: plain) == CommandResult { stdout: plain_plan }
+    expect run_command("-", input: plain_json) == CommandResult { stdout: plain_plan }
   })
-}
-
-test "the examples' plans stand up to an audit" {
-  expect audit.check(json.decode<tree.Description>(plain), plain_plan).is_borne
-  expect audit.check(json.decode<tree.Description>(example), example_plan).is_borne
 }
 
 test "a worker who follows any printed plan gets its harvest, and breaks no limb" (seed: u32)
@@ -83,12 +72,6 @@ test "any fixed counts are kept and break no limb, or are refused since no thinn
   })
 }
 
-// A tree with the plain example's growth figures, and two of its grades.
-fn sample_tree(name: Str, max_per_cluster: tree.MaxPerCluster, branches: [Branch]) -> Description {
-  usual = json.decode<Description>(plain)
-  Description { ..usual, name, max_per_cluster, grades: usual.grades[1..3], branches }
-}
-
 fn expect_plan(described: Description, stdout: Str) {
   with_tool(() => {
     scenarios.write_file("tree.json", json.encode(described))
@@ -97,11 +80,16 @@ fn expect_plan(described: Description, stdout: Str) {
 }
 
 fn shaded_limb() -> Description {
-  sample_tree("Shaded limb", 1, [
-    Branch { ..branch("trunk", none, 0.0, [], 20), diameter_mm: 50.0 },
-    Branch { ..branch("low limb", "trunk", 0.0, [3, 4], 10), diameter_mm: 5.0 },
-    Branch { ..branch("low tip", "low limb", 0.3, [4, 3, 5, 2, 3], 5), diameter_mm: 2.0 },
-  ])
+  like_plain(
+    "Shaded limb",
+    [
+      bare_trunk(20),
+      branch("low limb", "trunk", 0.0, [3, 4], 10, diameter_mm: 5.0),
+      branch("low tip", "low limb", 0.3, [4, 3, 5, 2, 3], 5, diameter_mm: 2.0),
+    ],
+    max_per_cluster: 1,
+    sold: :middle_grades,
+  )
 }
 
 test "a limb that's stripped says that its side branch isn't" with scenarios {
@@ -133,11 +121,15 @@ test "a limb that's stripped says that its side branch isn't" with scenarios {
 }
 
 test "a trunk that's left as it is says where that stops, even past a bare limb" with scenarios {
-  described = sample_tree("Through a bare limb", 2, [
-    Branch { ..branch("trunk", none, 0.3, [1, 1], 20), diameter_mm: 50.0 },
-    Branch { ..branch("leader", "trunk", 0.1, [], 10), diameter_mm: 16.0 },
-    Branch { ..branch("top", "leader", 0.3, [4, 3, 5], 5), diameter_mm: 16.0 },
-  ])
+  described = like_plain(
+    "Through a bare limb",
+    [
+      branch("trunk", none, 0.3, [1, 1], 20, diameter_mm: 50.0),
+      branch("leader", "trunk", 0.1, [], 10, diameter_mm: 16.0),
+      branch("top", "leader", 0.3, [4, 3, 5], 5, diameter_mm: 16.0),
+    ],
+    sold: :middle_grades,
+  )
   expect_plan(described, """
     Thinning plan: Through a bare limb
 
@@ -166,13 +158,18 @@ test "a trunk that's left as it is says where that stops, even past a bare limb"
 }
 
 test "bare side shoots aren't mentioned, and a grade may share a branch's name" with scenarios {
-  var described = sample_tree("Bare side shoots", 1, [
-    Branch { ..branch("trunk", none, 0.0, [], 20), diameter_mm: 50.0 },
-    Branch { ..branch("north", "trunk", 0.3, [3, 4, 2], 10), diameter_mm: 16.0 },
-    Branch { ..branch("north shoot", "north", 0.1, [], 1), diameter_mm: 16.0 },
-    Branch { ..branch("north twig", "north shoot", 0.05, [], 1), diameter_mm: 16.0 },
-    Branch { ..branch("south", "trunk", 0.3, [5, 2], 10), diameter_mm: 16.0 },
-  ])
+  var described = like_plain(
+    "Bare side shoots",
+    [
+      bare_trunk(20),
+      branch("north", "trunk", 0.3, [3, 4, 2], 10, diameter_mm: 16.0),
+      branch("north shoot", "north", 0.1, [], 1, diameter_mm: 16.0),
+      branch("north twig", "north shoot", 0.05, [], 1, diameter_mm: 16.0),
+      branch("south", "trunk", 0.3, [5, 2], 10, diameter_mm: 16.0),
+    ],
+    max_per_cluster: 1,
+    sold: :middle_grades,
+  )
   described.grades[1].name = "North"
   expect_plan(described, """
     Thinning plan: Bare side shoots
@@ -206,12 +203,16 @@ test "bare side shoots aren't mentioned, and a grade may share a branch's name" 
 }
 
 test "each limb with apples beyond it says where its instruction stops" with scenarios {
-  described = sample_tree("Three deep", 2, [
-    Branch { ..branch("trunk", none, 0.12, [4, 3, 5, 4], 20), diameter_mm: 50.0 },
-    Branch { ..branch("east", "trunk", 0.25, [5, 4, 3], 10), diameter_mm: 8.0 },
-    Branch { ..branch("west", "trunk", 0.2, [2, 3], 10), diameter_mm: 8.0 },
-    Branch { ..branch("east tip", "EAST", 0.1, [4, 4], 0.3), diameter_mm: 5.0 },
-  ])
+  described = like_plain(
+    "Three deep",
+    [
+      branch("trunk", none, 0.12, [4, 3, 5, 4], 20, diameter_mm: 50.0),
+      branch("east", "trunk", 0.25, [5, 4, 3], 10, diameter_mm: 8.0),
+      branch("west", "trunk", 0.2, [2, 3], 10, diameter_mm: 8.0),
+      branch("east tip", "EAST", 0.1, [4, 4], 0.3, diameter_mm: 5.0),
+    ],
+    sold: :middle_grades,
+  )
   expect_plan(described, """
     Thinning plan: Three deep
 
@@ -241,30 +242,26 @@ test "each limb with apples beyond it says where its instruction stops" with sce
     """)
 }
 
-// A tree with the plain example's growth figures and all of its grades, and a bare trunk.
-fn packout_tree(name: Str, max_per_cluster: tree.MaxPerCluster, limbs: [Branch]) -> Description {
-  trunk = Branch { ..branch("trunk", none, 0.0, [], 20), diameter_mm: 50.0 }
-  Description {
-    ..json.decode<Description>(plain),
-    name,
-    max_per_cluster,
-    branches: [trunk] + limbs,
-  }
-}
-
 fn one_limb(name: Str) -> Description {
-  packout_tree(name, 2, [
-    Branch { ..branch("north", "trunk", 0.5, [5, 4, 5, 3, 4, 5, 2, 4], 10), diameter_mm: 16.0 },
+  like_plain(name, [
+    bare_trunk(20),
+    branch("north", "trunk", 0.5, [5, 4, 5, 3, 4, 5, 2, 4], 10, diameter_mm: 16.0),
   ])
 }
 
 test "the manager's own growth figures and a maximum of 3 are planned with" with scenarios {
-  south = branch("south", "trunk", 0.7, [4, 4, 1, 3], 1.5)
-  var described = packout_tree("Own figures", 3, [
-    Branch { ..branch("north", "trunk", 0.95, [5, 4, 3, 5, 2], 10), diameter_mm: 10.0 },
-    Branch { ..south, diameter_mm: 8.0, sunlight: 0.6 },
-  ])
-  described.branches[0].max_load_kg = 30
+  var described = like_plain(
+    "Own figures",
+    [
+      bare_trunk(30),
+      branch("north", "trunk", 0.95, [5, 4, 3, 5, 2], 10, diameter_mm: 10.0),
+      Branch {
+        ..branch("south", "trunk", 0.7, [4, 4, 1, 3], 1.5, diameter_mm: 8.0),
+        sunlight: 0.6,
+      },
+    ],
+    max_per_cluster: 3,
+  )
   described.growth.sugar_fraction = 0.18
   described.growth.half_saturation = 0.2
   described.growth.cluster_crowding = 0.05
@@ -299,10 +296,14 @@ test "the manager's own growth figures and a maximum of 3 are planned with" with
 }
 
 test "a maximum of 0 strips the whole tree" with scenarios {
-  var described = packout_tree("No crop this year", 0, [
-    Branch { ..branch("north", "trunk", 0.5, [5, 4, 3], 10), diameter_mm: 16.0 },
-  ])
-  described.branches[0] = Branch { ..branch("trunk", none, 0.1, [2], 30), diameter_mm: 50.0 }
+  described = like_plain(
+    "No crop this year",
+    [
+      branch("trunk", none, 0.1, [2], 30, diameter_mm: 50.0),
+      branch("north", "trunk", 0.5, [5, 4, 3], 10, diameter_mm: 16.0),
+    ],
+    max_per_cluster: 0,
+  )
   expect_plan(described, """
     Thinning plan: No crop this year
 
@@ -404,10 +405,15 @@ test "a spread of sizes fills every grade, and adds the heavy loads" with scenar
 }
 
 test "weak wood is thinned until its heavy load is within its limit" with scenarios {
-  described = packout_tree("Weak wood", 1, [
-    Branch { ..branch("limb", "trunk", 0.4, [3, 4, 2, 5, 3, 4, 3], 2.05), diameter_mm: 8.0 },
-    Branch { ..branch("tip", "limb", 0.3, [4, 3, 5, 2, 3], 0.95), diameter_mm: 4.0 },
-  ])
+  described = like_plain(
+    "Weak wood",
+    [
+      bare_trunk(20),
+      branch("limb", "trunk", 0.4, [3, 4, 2, 5, 3, 4, 3], 2.05, diameter_mm: 8.0),
+      branch("tip", "limb", 0.3, [4, 3, 5, 2, 3], 0.95, diameter_mm: 4.0),
+    ],
+    max_per_cluster: 1,
+  )
   expect_plan(with_spread(described, 0.2), """
     Thinning plan: Weak wood
 
@@ -438,9 +444,11 @@ test "weak wood is thinned until its heavy load is within its limit" with scenar
 }
 
 test "apples that average undersized earn on the shares that pass full size" with scenarios {
-  var described = packout_tree("Small variety", 1, [
-    Branch { ..branch("north", "trunk", 0.31, [3, 4, 2, 5, 3, 4], 10), diameter_mm: 16.0 },
-  ])
+  var described = like_plain(
+    "Small variety",
+    [bare_trunk(20), branch("north", "trunk", 0.31, [3, 4, 2, 5, 3, 4], 10, diameter_mm: 16.0)],
+    max_per_cluster: 1,
+  )
   described.growth.full_size_grams = 108
   expect_plan(with_spread(described, 0.3), """
     Thinning plan: Small variety
@@ -470,9 +478,11 @@ test "apples that average undersized earn on the shares that pass full size" wit
 }
 
 test "a crop with no share in any grade is worthless, and still has its block" with scenarios {
-  var described = packout_tree("Crab apples", 1, [
-    Branch { ..branch("north", "trunk", 0.3, [3, 4, 2, 5, 3, 4], 0.31), diameter_mm: 16.0 },
-  ])
+  var described = like_plain(
+    "Crab apples",
+    [bare_trunk(20), branch("north", "trunk", 0.3, [3, 4, 2, 5, 3, 4], 0.31, diameter_mm: 16.0)],
+    max_per_cluster: 1,
+  )
   described.growth.full_size_grams = 80
   described.trees = 500
   expect_plan(with_spread(described, 0.1), """
@@ -513,9 +523,10 @@ test "a crop with no share in any grade is worthless, and still has its block" w
 
 test "a block with a spread of sizes sells trays of every grade, even a marked-down one"
     with scenarios {
-  var described = packout_tree("Marked down", 2, [
-    Branch { ..branch("north", "trunk", 0.55, [5, 4, 1, 3, 4], 10), diameter_mm: 6.0 },
-    Branch { ..branch("south", "trunk", 0.25, [3, 4, 2, 5, 3, 4], 10), diameter_mm: 5.0 },
+  var described = like_plain("Marked down", [
+    bare_trunk(20),
+    branch("north", "trunk", 0.55, [5, 4, 1, 3, 4], 10, diameter_mm: 6.0),
+    branch("south", "trunk", 0.25, [3, 4, 2, 5, 3, 4], 10, diameter_mm: 5.0),
   ])
   described.grades.push(Grade { name: "juice", from_grams: 250, price_per_tray: 4.25 })
   described.tray_kg = 17.5
@@ -584,12 +595,16 @@ fn three_limbs(name: Str, keeps: [FixedCount?; 3]) -> Description {
   low_limb = branch("low limb", "trunk", 0.35, [4, 3, 5, 2, 4, 3], 20)
   low_tip = branch("low tip", "low limb", 0.15, [3, 4, 3], 10)
   leader = branch("leader", "trunk", 0.25, [5, 4, 4, 3], 10)
-  sample_tree(name, 2, [
-    Branch { ..branch("trunk", none, 0.0, [], 40), diameter_mm: 50.0 },
-    Branch { ..low_limb, diameter_mm: 12.0, keep: keeps[0] },
-    Branch { ..low_tip, length_m: 0.6, diameter_mm: 4.0, keep: keeps[1] },
-    Branch { ..leader, diameter_mm: 8.0, keep: keeps[2] },
-  ])
+  like_plain(
+    name,
+    [
+      bare_trunk(40),
+      Branch { ..low_limb, diameter_mm: 12.0, keep: keeps[0] },
+      Branch { ..low_tip, length_m: 0.6, diameter_mm: 4.0, keep: keeps[1] },
+      Branch { ..leader, diameter_mm: 8.0, keep: keeps[2] },
+    ],
+    sold: :middle_grades,
+  )
 }
 
 test "a leader is stripped, and the rest is planned around that" with scenarios {
@@ -691,11 +706,15 @@ test "counts can be fixed with a spread of sizes and a block" with scenarios {
 }
 
 test "every branch may be fixed" with scenarios {
-  described = sample_tree("All fixed", 2, [
-    Branch { ..branch("trunk", none, 0.0, [], 40), diameter_mm: 50.0, keep: 0 },
-    Branch { ..branch("east", "trunk", 0.3, [2, 1, 2], 10), diameter_mm: 12.0, keep: 5 },
-    Branch { ..branch("west", "trunk", 0.25, [4, 3, 5, 2], 10), diameter_mm: 12.0, keep: 4 },
-  ])
+  described = like_plain(
+    "All fixed",
+    [
+      fixed(bare_trunk(40), 0),
+      fixed(branch("east", "trunk", 0.3, [2, 1, 2], 10, diameter_mm: 12.0), 5),
+      fixed(branch("west", "trunk", 0.25, [4, 3, 5, 2], 10, diameter_mm: 12.0), 4),
+    ],
+    sold: :middle_grades,
+  )
   expect_plan(described, """
     Thinning plan: All fixed
 
@@ -724,10 +743,14 @@ test "every branch may be fixed" with scenarios {
 }
 
 test "a fixed count is kept, even if it makes the crop worthless" with scenarios {
-  described = sample_tree("Too many to size", 2, [
-    Branch { ..branch("trunk", none, 0.2, [3, 4, 2, 5, 3, 4], 40), diameter_mm: 50.0, keep: 12 },
-    Branch { ..branch("side", "trunk", 0.05, [3, 2], 10), diameter_mm: 12.0 },
-  ])
+  described = like_plain(
+    "Too many to size",
+    [
+      fixed(branch("trunk", none, 0.2, [3, 4, 2, 5, 3, 4], 40, diameter_mm: 50.0), 12),
+      branch("side", "trunk", 0.05, [3, 2], 10, diameter_mm: 12.0),
+    ],
+    sold: :middle_grades,
+  )
   expect_plan(described, """
     Thinning plan: Too many to size
 
@@ -805,8 +828,9 @@ test "a keep that's too large names the branch, and a negative one names the fie
 
 test "a keep that's over the cluster maximum is refused, though the branch has the apples"
     with scenarios {
-  described = packout_tree("Over the maximum", 2, [
-    Branch { ..branch("north", "trunk", 0.5, [5, 1, 3], 10), diameter_mm: 16.0, keep: 6 },
+  described = like_plain("Over the maximum", [
+    bare_trunk(30),
+    fixed(branch("north", "trunk", 0.5, [5, 1, 3], 10, diameter_mm: 16.0), 6),
   ])
   with_tool(() => {
     expect run_command("-", input: json.encode(described)) == CommandResult {
@@ -817,7 +841,7 @@ test "a keep that's over the cluster maximum is refused, though the branch has t
 }
 
 test "the example earns $19.33 with its leader and top stripped" with scenarios {
-  var described = json.decode<Description>(example)
+  var described = examples.young()
   for edit own in described.branches {
     if own.name is "leader" | "top" { own.keep = 0 }
   }
@@ -830,7 +854,7 @@ test "the example earns $19.33 with its leader and top stripped" with scenarios 
 }
 
 test "a keep of 0 on a bare trunk changes only the line after the grades" with scenarios {
-  var described = json.decode<Description>(plain)
+  var described = examples.plain()
   described.branches[0].keep = 0
   expect_plan(
     described,
@@ -840,11 +864,11 @@ test "a keep of 0 on a bare trunk changes only the line after the grades" with s
 
 test "a limb is stripped, if the fixed apples beyond it take its heavy load to its limit"
     with scenarios {
-  var described = packout_tree("Just borne", 2, [
-    Branch { ..branch("limb", "trunk", 0.0, [3], 0.044), diameter_mm: 16.0 },
-    Branch { ..branch("tip", "limb", 0.0, [3, 3], 5), diameter_mm: 16.0, keep: 4 },
+  var described = like_plain("Just borne", [
+    branch("trunk", none, 0.0, [3], 30, diameter_mm: 50.0),
+    branch("limb", "trunk", 0.0, [3], 0.044, diameter_mm: 16.0),
+    fixed(branch("tip", "limb", 0.0, [3, 3], 5, diameter_mm: 16.0), 4),
   ])
-  described.branches[0] = Branch { ..branch("trunk", none, 0.0, [3], 30), diameter_mm: 50.0 }
   described.growth.fruitlet_grams = 10
   expect_plan(with_spread(described, 0.1), """
     Thinning plan: Just borne
@@ -896,7 +920,7 @@ test "fixed apples that a limb can't bear are refused, even if only their margin
 test "a scaffold is left crowded to hold a weak tip back, so that the rest can pay" with scenarios {
   west = [scaffold("west", 20.0, 40, leaf_m2: 0.8, clusters: 50), tip(0.8)]
   east = [scaffold("east", 20.0, 60)] + laterals("east", 4, 0.28, 30)
-  described = scaffolds.large_fruit_only(scaffolds.describe("Large fruit only", west + east))
+  described = like_plain("Large fruit only", [strong_trunk()] + west + east, sold: :large_grades)
   expect_plan(described, """
     Thinning plan: Large fruit only
 
@@ -937,7 +961,7 @@ test "a scaffold is left crowded to hold a weak tip back, so that the rest can p
 test "beside a weak tip's scaffold, two laterals are thinned into a better grade" with scenarios {
   west = [scaffold("west", 15.0, 40, leaf_m2: 1.0, clusters: 50), tip(0.8)]
   east = [scaffold("east", 15.0, 60)] + laterals("east", 2, 0.5, 20, diameter_mm: 12.0)
-  expect_plan(scaffolds.describe("Two laterals", west + east), """
+  expect_plan(like_plain("Two laterals", [strong_trunk()] + west + east), """
     Thinning plan: Two laterals
 
     Branch      Apples  Keep  Pull  What to do
@@ -976,7 +1000,7 @@ test "a weak tip's scaffold keeps only as many apples as it takes to hold the ti
     with scenarios {
   west = [scaffold("west", 20.0, 40, leaf_m2: 1.2, clusters: 50), tip(0.9)]
   east = [scaffold("east", 20.0, 60)] + laterals("east", 3, 0.5, 30)
-  expect_plan(scaffolds.describe("Three laterals", west + east), """
+  expect_plan(like_plain("Three laterals", [strong_trunk()] + west + east), """
     Thinning plan: Three laterals
 
     Branch      Apples  Keep  Pull  What to do
@@ -1027,7 +1051,7 @@ test "with ten laterals a side, a crop that can pay around a weak tip isn't call
   sides =
     ["west", "east"].flat_map(side => [scaffold(side, 20.0, 100)] + laterals(side, 10, 0.4, 30))
   described =
-    scaffolds.large_fruit_only(scaffolds.describe("Ten laterals a side", sides + [tip(0.9)]))
+    like_plain("Ten laterals a side", [strong_trunk()] + sides + [tip(0.9)], sold: :large_grades)
   with_tool(() => {
     expect audited_value(scaffolds.with_all_fixed(described, 60, 8)) == 26.30
     expect audited_value(described) >= 26.30
@@ -1040,7 +1064,7 @@ test "with four laterals a side, fixing only the tip earns as much as fixing eve
     [scaffold(side, 15.0, 50)] + laterals(side, 4, 0.6, 40, max_load_kg: 10)
   })
 
-  described = scaffolds.describe("Four laterals a side", sides + [tip(0.8)])
+  described = like_plain("Four laterals a side", [strong_trunk()] + sides + [tip(0.8)])
   with_tool(() => {
     expect audited_value(scaffolds.with_all_fixed(described, 80, 13)) == 16.43
     expect audited_value(described) >= 16.43
@@ -1054,7 +1078,7 @@ test "with weak tips on two scaffolds, both are left crowded so that a third can
   })
 
   tips = [tip(0.8), Branch { ..tip(0.8), name: "second tip", grows_from: "east" }]
-  described = scaffolds.large_fruit_only(scaffolds.describe("Two weak tips", sides + tips))
+  described = like_plain("Two weak tips", [strong_trunk()] + sides + tips, sold: :large_grades)
   crowded =
     described.branches.map(own => if own.name.starts_with("east ") { fixed(own, 60) } else { own })
   with_tool(() => {
@@ -1070,7 +1094,7 @@ test "a fixed count isn't refused, though the tip and the trunk can only just be
     [scaffold(side, 25.0, 100)] + laterals(side, 10, 1.6, 40)
   })
 
-  described = with_spread(scaffolds.describe("Three sides", sides + [tip(1.1)]), 0.1)
+  described = with_spread(like_plain("Three sides", [strong_trunk()] + sides + [tip(1.1)]), 0.1)
   with_tool(() => {
     expect audited_value(scaffolds.with_all_fixed(described, 80, 32)) == 217.91
     expect audited_value(described) >= 217.91
@@ -1084,7 +1108,7 @@ test "where only a plan with two counts can be borne, a short search goes on fro
     [scaffold(side, 25.0, 100)] + laterals(side, 10, 1.6, 40)
   })
 
-  var described = scaffolds.describe("Three sides, tip alone", sides + [tip(1.1)])
+  var described = like_plain("Three sides, tip alone", [strong_trunk()] + sides + [tip(1.1)])
   described.grades[3].price_per_tray = 36
   expect_plan(with_spread(described, 0.1), """
     Thinning plan: Three sides, tip alone
@@ -1191,7 +1215,7 @@ fn expect_too_heavy(described: Description, name: Str) {
 
 // The example, whose leader can't bear the apples that are fixed on "east" and "top".
 fn weak_leader() -> Description {
-  var described = json.decode<Description>(example)
+  var described = examples.young()
   for edit own in described.branches {
     if own.name == "leader" { own.max_load_kg = 3 }
     if own.name == "east" { own.keep = 20 }
@@ -1227,10 +1251,7 @@ test "if no one limb is too weak for its fixed apples, one that's overloaded is 
   ])
   expect limbs.last_too_weak(tree.Tree(described)) is none
   expect_too_heavy(described, "tip")
-  expect_too_heavy(
-    Description { ..described, grades: json.decode<Description>(plain).grades },
-    "tip",
-  )
+  expect_too_heavy(Description { ..described, grades: examples.plain().grades }, "tip")
 }
 
 test "a limb that's too weak for its fixed apple alone gets a plan, if more apples lower its margin"
@@ -1250,7 +1271,7 @@ test "a limb that's too weak for its fixed apple alone gets a plan, if more appl
 
 test "a wrong description exits with 1, and prints no plan" with scenarios {
   with_tool(() => {
-    expect run_command("-", input: example.replace(`"top"`, `"east"`))
+    expect run_command("-", input: young_json.replace(`"top"`, `"east"`))
       == CommandResult { exit_code: 1, stderr: "thin: branch \"east\" is listed twice\n" }
     scenarios.write_file("latin1.json", [u8(0xe9)])
     expect run_command("latin1.json")
@@ -1259,9 +1280,10 @@ test "a wrong description exits with 1, and prints no plan" with scenarios {
 }
 
 test "a branch that's listed before the one that it grows from is refused" with scenarios {
-  described = packout_tree("Out of order", 2, [
-    Branch { ..branch("tip", "north", 0.1, [3], 1), diameter_mm: 16.0 },
-    Branch { ..branch("north", "trunk", 0.5, [5, 3], 10), diameter_mm: 16.0 },
+  described = like_plain("Out of order", [
+    bare_trunk(30),
+    branch("tip", "north", 0.1, [3], 1, diameter_mm: 16.0),
+    branch("north", "trunk", 0.5, [5, 3], 10, diameter_mm: 16.0),
   ])
   with_tool(() => {
     expect run_command("-", input: json.encode(described)) == CommandResult {
@@ -1313,7 +1335,7 @@ test "a wrong command line exits with 2" with scenarios {
 
 test "a name can't send control codes to the terminal" with scenarios {
   with_tool(() => {
-    hostile = example.replace("Young", `\u001b[2J`).replace(`"top"`, `"t\u001bp"`)
+    hostile = young_json.replace("Young", `\u001b[2J`).replace(`"top"`, `"t\u001bp"`)
     result = run_command("-", input: hostile)
     expect result.exit_code == 0 and not result.stdout.has(27)
   })
@@ -1324,7 +1346,7 @@ test "a damaged description is refused or planned, and never panics" (
   position: u16,
   new_byte: u8?,
 ) {
-  var input = copy example.bytes
+  var input = copy young_json.bytes
   index = Int(position) % input.size
   if new_byte is some(byte) { input[index] = byte } else { input.truncate(index) }
   sample = tree.parse(input.utf8_lossy()) catch _ { return }

@@ -9,8 +9,13 @@ pub fn branch(
   leaf_m2: F64,
   clusters: [ClusterSize],
   max_load_kg: Load = 1_000,
+  diameter_mm: F64 = 20.0,
 ) -> Branch {
-  Branch { name, grows_from, length_m: 1.0, diameter_mm: 20.0, leaf_m2, max_load_kg, clusters }
+  Branch { name, grows_from, length_m: 1.0, diameter_mm, leaf_m2, max_load_kg, clusters }
+}
+
+pub fn bare_trunk(max_load_kg: Load) -> Branch {
+  branch("trunk", none, 0.0, [], max_load_kg, diameter_mm: 50.0)
 }
 
 pub fn fixed(free: Branch, keep: FixedCount) -> Branch { Branch { ..free, keep } }

@@ -1,20 +1,10 @@
 // The parts of heavily cropped trees, whose scaffolds have like laterals, with a fixed count on a
 // weak tip.
-import json
 import ./orchard { fixed }
 import ./tree { Branch, ClusterSize, Description, FixedCount, Load }
 
-const plain: Str = embed "../examples/plain-tree.json"
-
-// Returns a tree with the plain example's figures and grades, and a strong trunk.
-pub fn describe(name: Str, sides: [Branch]) -> Description {
-  trunk = Branch { name: "trunk", length_m: 0.8, diameter_mm: 90.0, leaf_m2: 0.0, max_load_kg: 200 }
-  Description { ..json.decode<Description>(plain), name, branches: [trunk] + sides }
-}
-
-// Sells only the fruit from 170 g.
-pub fn large_fruit_only(described: Description) -> Description {
-  Description { ..described, grades: described.grades[2..] }
+pub fn strong_trunk() -> Branch {
+  Branch { name: "trunk", length_m: 0.8, diameter_mm: 90.0, leaf_m2: 0.0, max_load_kg: 200 }
 }
 
 pub fn scaffold(

@@ -1,7 +1,8 @@
+import ./examples { like_plain }
 import ./generated
 import ./grades { Grade }
 import ./orchard
-import ./scaffolds { laterals, scaffold, tip }
+import ./scaffolds { laterals, scaffold, strong_trunk, tip }
 import ./tree { Branch, FixedCount }
 
 test "a tree with no keep isn't searched" (seed: u32) {
@@ -11,7 +12,7 @@ test "a tree with no keep isn't searched" (seed: u32) {
 test "a scaffold's own clusters may go with its laterals or with the rest" {
   west = [scaffold("west", 20.0, 100, clusters: 5)] + laterals("west", 2, 0.1, 5) + [tip(1)]
   east = [scaffold("east", 20.0, 100)] + laterals("east", 1, 0.1, 5)
-  expect groups(Tree(scaffolds.describe("Own fruit", west + east))) == [
+  expect groups(Tree(like_plain("Own fruit", [strong_trunk()] + west + east))) == [
     [false, true, true, true, false, false, true],
     [false, true, true, true, false, false, false],
     [false, false, true, true, false, false, false],
@@ -21,8 +22,9 @@ test "a scaffold's own clusters may go with its laterals or with the rest" {
 test "a keep of 0 makes the same groups as any other" {
   west = [scaffold("west", 20.0, 100, clusters: 5)] + laterals("west", 2, 0.1, 5)
   east = [scaffold("east", 20.0, 100, clusters: 5)]
-  stripped = scaffolds.describe("Stripped", west + east + [orchard.fixed(tip(1), 0)])
-  expect groups(Tree(stripped)) == groups(Tree(scaffolds.describe("Kept", west + east + [tip(1)])))
+  stripped = like_plain("Stripped", [strong_trunk()] + west + east + [orchard.fixed(tip(1), 0)])
+  expect groups(Tree(stripped))
+    == groups(Tree(like_plain("Kept", [strong_trunk()] + west + east + [tip(1)])))
 }
 
 test "of a million pairs of counts, the few that pay are found" {
@@ -30,7 +32,7 @@ test "of a million pairs of counts, the few that pay are found" {
     [scaffold(side, 40.0, 100)] + laterals(side, 1, 8.0, 500, max_load_kg: 100)
   })
 
-  var described = scaffolds.describe("Long laterals", sides + [tip(10)])
+  var described = like_plain("Long laterals", [strong_trunk()] + sides + [tip(10)])
   rest = FixedCount(each(7, 213, 389))
   known = Crop.fullest(Tree(scaffolds.with_all_fixed(described, 1_000, rest)))
 
