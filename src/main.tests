@@ -5,16 +5,53 @@ import ./audit
 import ./examples { like_plain, plain_json, plain_plan, young_json, young_plan }
 import ./exhaustive
 import ./generated
-import ./grades { Grade }
+import ./grades { Dollars, Grade }
 import ./lightly_thinned
 import ./limbs
-import ./orchard { bare_trunk, branch, fixed, with_spread }
+import ./orchard { bare_trunk, branch, fixed, position_of, with_spread }
 import ./scaffolds { laterals, scaffold, strong_trunk, tip }
 import ./sizes { SizeSpread }
 import ./tree { Branch, Description, FixedCount }
 
 fn with_tool(scene: fn()) {
   scenarios.run(main, autostart: false, files: [("tree.json", young_json)], scene)
+}
+
+// Runs the tool with this text on its standard input.
+pub fn run_on_text(input: Str) -> CommandResult {
+  var result = CommandResult {}
+  with_tool(() => { result = run_command("-", input) })
+  result
+}
+
+pub fn run_on(described: Description) -> CommandResult { run_on_text(json.encode(described)) }
+
+// Runs the tool on a file, and expects the whole of this report.
+pub fn expect_plan(described: Description, stdout: Str) {
+  with_tool(() => {
+    scenarios.write_file("tree.json", json.encode(described))
+    expect run_command("tree.json") == CommandResult { stdout }
+  })
+}
+
+// Returns what a tree's printed plan is worth, once it has passed the audit.
+pub fn audited_value(described: Description) -> Dollars {
+  result = run_on(described)
+  expect result.exit_code == 0 and result.stderr == ""
+  harvest = audit.check(described, result.stdout)
+  expect harvest.is_borne
+  Dollars.read(harvest.value.trim_prefix("$")) else panic("a value is in dollars")
+}
+
+// How a run ends if it's refused: with one line on standard error, and no plan.
+pub fn refusal(message: Str, exit_code: u8 = 1) -> CommandResult {
+  CommandResult { exit_code, stderr: "thin: {message}\n" }
+}
+
+pub fn too_heavy_for(limb: Str) -> CommandResult {
+  refusal(
+    "with the fixed counts, no thinning was found that keeps branch \"{limb}\" within its max_load_kg"
+  )
 }
 
 test "the example's plan is printed, from a file or standard input" with scenarios {
@@ -25,19 +62,12 @@ test "the example's plan is printed, from a file or standard input" with scenari
 }
 
 test "the plain example's plan is printed" with scenarios {
-  with_tool(() => {
-    expect run_command("-", input: plain_json) == CommandResult { stdout: plain_plan }
-  })
+  expect run_on_text(plain_json) == CommandResult { stdout: plain_plan }
 }
 
 test "a worker who follows any printed plan gets its harvest, and breaks no limb" (seed: u32)
     with scenarios {
-  described = generated.varied(seed)
-  with_tool(() => {
-    result = run_command("-", input: json.encode(described))
-    expect result.exit_code == 0 and result.stderr == ""
-    expect audit.check(described, result.stdout).is_borne
-  })
+  _ = audited_value(generated.varied(seed))
 }
 
 test "with a spread of sizes, any printed plan has room for its heavy loads" (
@@ -46,11 +76,7 @@ test "with a spread of sizes, any printed plan has room for its heavy loads" (
   trees: tree.TreeCount?,
 ) with scenarios {
   described = Description { ..with_spread(generated.varied(seed), spread), trees }
-  with_tool(() => {
-    result = run_command("-", input: json.encode(described))
-    expect result.exit_code == 0 and result.stderr == ""
-    expect audit.check(described, result.stdout).is_borne
-  })
+  _ = audited_value(described)
 }
 
 test "any fixed counts are kept and break no limb, or are refused since no thinning can bear them" (
@@ -59,24 +85,12 @@ test "any fixed counts are kept and break no limb, or are refused since no thinn
   spread: SizeSpread,
 ) with scenarios {
   described = generated.with_any_keeps(with_spread(generated.varied(seed), spread), keeps_seed)
-  sample = tree.Tree(described)
-  with_tool(() => {
-    result = run_command("-", input: json.encode(described))
-    if exhaustive.can_ever_bear(sample) {
-      expect result.exit_code == 0 and result.stderr == ""
-      expect audit.check(described, result.stdout).is_borne
-    } else {
-      expect result.exit_code == 1 and result.stdout == ""
-      expect result.stderr.ends_with("within its max_load_kg\n")
-    }
-  })
-}
-
-fn expect_plan(described: Description, stdout: Str) {
-  with_tool(() => {
-    scenarios.write_file("tree.json", json.encode(described))
-    expect run_command("tree.json") == CommandResult { stdout }
-  })
+  if exhaustive.can_ever_bear(tree.Tree(described)) {
+    _ = audited_value(described)
+  } else {
+    result = run_on(described)
+    expect described.branches.any(own => result == too_heavy_for(own.name))
+  }
 }
 
 fn shaded_limb() -> Description {
@@ -370,10 +384,7 @@ test "a block's full trays are printed after the one tree's plan" with scenarios
 
 test "a block of no trees is refused" with scenarios {
   input = json.encode(Description { ..one_limb("No spread"), trees: 1_200 }).replace("1200", "0")
-  with_tool(() => {
-    expect run_command("-", input)
-      == CommandResult { exit_code: 1, stderr: "thin: line 1: \"trees\": must be 1 to 1000000\n" }
-  })
+  expect run_on_text(input) == refusal(`line 1: "trees": must be 1 to 1000000`)
 }
 
 test "a spread of sizes fills every grade, and adds the heavy loads" with scenarios {
@@ -573,11 +584,7 @@ test "a block with a spread of sizes sells trays of every grade, even a marked-d
 
 test "a spread above 0.3 is refused" with scenarios {
   input = json.encode(with_spread(one_limb("One limb"), 0.299)).replace("0.299", "0.301")
-  with_tool(() => {
-    result = run_command("-", input: input)
-    expect result.exit_code == 1 and result.stdout == ""
-    expect result.stderr == "thin: line 1: \"growth.size_spread\": must be 0 to 0.3\n"
-  })
+  expect run_on_text(input) == refusal(`line 1: "growth.size_spread": must be 0 to 0.3`)
 }
 
 test "the number of trees never changes the plan" (
@@ -806,24 +813,14 @@ test "a keep of null fixes nothing" with scenarios {
     Thinned only to the cluster maximum and the limbs' limits, it would be worth $0.00.
 
     """
-  with_tool(() => {
-    expect run_command("-", input: input) == CommandResult { stdout }
-  })
+  expect run_on_text(input) == CommandResult { stdout }
 }
 
 test "a keep that's too large names the branch, and a negative one names the field" with scenarios {
   input = json.encode(three_limbs("Miscounted", [none, 11, none]))
-  with_tool(() => {
-    expect run_command("-", input: input) == CommandResult {
-      exit_code: 1,
-      stderr: "thin: branch \"low tip\" has a keep of 11, but starts with only 10\n",
-    }
-
-    expect run_command("-", input: input.replace(`"keep":11`, `"keep":-1`)) == CommandResult {
-      exit_code: 1,
-      stderr: "thin: line 1: \"branches[2].keep\": must be at least 0\n",
-    }
-  })
+  expect run_on_text(input) == refusal(`branch "low tip" has a keep of 11, but starts with only 10`)
+  expect run_on_text(input.replace(`"keep":11`, `"keep":-1`))
+    == refusal(`line 1: "branches[2].keep": must be at least 0`)
 }
 
 test "a keep that's over the cluster maximum is refused, though the branch has the apples"
@@ -832,12 +829,8 @@ test "a keep that's over the cluster maximum is refused, though the branch has t
     bare_trunk(30),
     fixed(branch("north", "trunk", 0.5, [5, 1, 3], 10, diameter_mm: 16.0), 6),
   ])
-  with_tool(() => {
-    expect run_command("-", input: json.encode(described)) == CommandResult {
-      exit_code: 1,
-      stderr: "thin: branch \"north\" has a keep of 6, but max_per_cluster allows it only 5\n",
-    }
-  })
+  expect run_on(described)
+    == refusal(`branch "north" has a keep of 6, but max_per_cluster allows it only 5`)
 }
 
 test "the example earns $19.33 with its leader and top stripped" with scenarios {
@@ -846,11 +839,7 @@ test "the example earns $19.33 with its leader and top stripped" with scenarios 
     if own.name is "leader" | "top" { own.keep = 0 }
   }
 
-  with_tool(() => {
-    result = run_command("-", input: json.encode(described))
-    expect audit.check(described, result.stdout)
-      == audit.Harvest { is_borne: true, value: "$19.33" }
-  })
+  expect audited_value(described) == 19.33
 }
 
 test "a keep of 0 on a bare trunk changes only the line after the grades" with scenarios {
@@ -907,14 +896,8 @@ test "fixed apples that a limb can't bear are refused, even if only their margin
     branch("limb", "trunk", 0.0, [3], 0.044),
     fixed(branch("tip", "limb", 0.0, [3, 3]), 4),
   ])
-  with_tool(() => {
-    expect run_command("-", input: json.encode(with_spread(described, 0.1))).exit_code == 0
-    expect run_command("-", input: json.encode(with_spread(described, 0.101))) == CommandResult {
-      exit_code: 1,
-      stderr: "thin: with the fixed counts, no thinning was found that keeps branch \"limb\" "
-        + "within its max_load_kg\n",
-    }
-  })
+  expect run_on(with_spread(described, 0.1)).exit_code == 0
+  expect run_on(with_spread(described, 0.101)) == too_heavy_for("limb")
 }
 
 test "a scaffold is left crowded to hold a weak tip back, so that the rest can pay" with scenarios {
@@ -1037,25 +1020,14 @@ test "a weak tip's scaffold keeps only as many apples as it takes to hold the ti
     """)
 }
 
-// Returns what a tree's printed plan is worth, once it has passed the audit.
-fn audited_value(described: Description) -> grades.Dollars {
-  result = run_command("-", input: json.encode(described))
-  expect result.exit_code == 0 and result.stderr == ""
-  harvest = audit.check(described, result.stdout)
-  expect harvest.is_borne
-  grades.Dollars.read(harvest.value.trim_prefix("$")) else panic("a value is in dollars")
-}
-
 test "with ten laterals a side, a crop that can pay around a weak tip isn't called worthless"
     with scenarios {
   sides =
     ["west", "east"].flat_map(side => [scaffold(side, 20.0, 100)] + laterals(side, 10, 0.4, 30))
   described =
     like_plain("Ten laterals a side", [strong_trunk()] + sides + [tip(0.9)], sold: :large_grades)
-  with_tool(() => {
-    expect audited_value(scaffolds.with_all_fixed(described, 60, 8)) == 26.30
-    expect audited_value(described) >= 26.30
-  })
+  expect audited_value(scaffolds.with_all_fixed(described, 60, 8)) == 26.30
+  expect audited_value(described) >= 26.30
 }
 
 test "with four laterals a side, fixing only the tip earns as much as fixing every count"
@@ -1065,10 +1037,8 @@ test "with four laterals a side, fixing only the tip earns as much as fixing eve
   })
 
   described = like_plain("Four laterals a side", [strong_trunk()] + sides + [tip(0.8)])
-  with_tool(() => {
-    expect audited_value(scaffolds.with_all_fixed(described, 80, 13)) == 16.43
-    expect audited_value(described) >= 16.43
-  })
+  expect audited_value(scaffolds.with_all_fixed(described, 80, 13)) == 16.43
+  expect audited_value(described) >= 16.43
 }
 
 test "with weak tips on two scaffolds, both are left crowded so that a third can pay"
@@ -1081,11 +1051,9 @@ test "with weak tips on two scaffolds, both are left crowded so that a third can
   described = like_plain("Two weak tips", [strong_trunk()] + sides + tips, sold: :large_grades)
   crowded =
     described.branches.map(own => if own.name.starts_with("east ") { fixed(own, 60) } else { own })
-  with_tool(() => {
-    known = scaffolds.with_all_fixed(Description { ..described, branches: crowded }, 60, 8)
-    expect audited_value(known) == 15.02
-    expect audited_value(described) >= 15.02
-  })
+  known = scaffolds.with_all_fixed(Description { ..described, branches: crowded }, 60, 8)
+  expect audited_value(known) == 15.02
+  expect audited_value(described) >= 15.02
 }
 
 test "a fixed count isn't refused, though the tip and the trunk can only just bear it together"
@@ -1095,10 +1063,8 @@ test "a fixed count isn't refused, though the tip and the trunk can only just be
   })
 
   described = with_spread(like_plain("Three sides", [strong_trunk()] + sides + [tip(1.1)]), 0.1)
-  with_tool(() => {
-    expect audited_value(scaffolds.with_all_fixed(described, 80, 32)) == 217.91
-    expect audited_value(described) >= 217.91
-  })
+  expect audited_value(scaffolds.with_all_fixed(described, 80, 32)) == 217.91
+  expect audited_value(described) >= 217.91
 }
 
 // These counts are the ones that the search settles on today, and aren't known to be the very best.
@@ -1203,16 +1169,6 @@ test "where only a plan with two counts can be borne, a short search goes on fro
     """)
 }
 
-fn expect_too_heavy(described: Description, name: Str) {
-  with_tool(() => {
-    expect run_command("-", input: json.encode(described)) == CommandResult {
-      exit_code: 1,
-      stderr: "thin: with the fixed counts, no thinning was found that keeps branch \"{name}\" "
-        + "within its max_load_kg\n",
-    }
-  })
-}
-
 // The example, whose leader can't bear the apples that are fixed on "east" and "top".
 fn weak_leader() -> Description {
   var described = examples.young()
@@ -1227,7 +1183,7 @@ fn weak_leader() -> Description {
 
 test "a refusal names the limb that can't bear its fixed apples, whatever else is done"
     with scenarios {
-  expect_too_heavy(weak_leader(), "leader")
+  expect run_on(weak_leader()) == too_heavy_for("leader")
 }
 
 test "if several limbs can't bear their fixed apples, the last listed is named" with scenarios {
@@ -1236,9 +1192,9 @@ test "if several limbs can't bear their fixed apples, the last listed is named" 
     if own.name == "north tip" { own.keep = 12 }
   }
 
-  expect_too_heavy(described, "leader")
-  described.branches[4].max_load_kg = 14
-  expect_too_heavy(described, "north tip")
+  expect run_on(described) == too_heavy_for("leader")
+  described.branches[position_of(described, "leader")].max_load_kg = 14
+  expect run_on(described) == too_heavy_for("north tip")
 }
 
 test "if no one limb is too weak for its fixed apples, one that's overloaded is named"
@@ -1250,8 +1206,9 @@ test "if no one limb is too weak for its fixed apples, one that's overloaded is 
     fixed(branch("tip", "near", 0.0, [1, 1], 0.2), 2),
   ])
   expect limbs.last_too_weak(tree.Tree(described)) is none
-  expect_too_heavy(described, "tip")
-  expect_too_heavy(Description { ..described, grades: examples.plain().grades }, "tip")
+  expect run_on(described) == too_heavy_for("tip")
+  expect run_on(Description { ..described, grades: examples.plain().grades })
+    == too_heavy_for("tip")
 }
 
 test "a limb that's too weak for its fixed apple alone gets a plan, if more apples lower its margin"
@@ -1266,16 +1223,15 @@ test "a limb that's too weak for its fixed apple alone gets a plan, if more appl
   described.growth.fruitlet_grams = 1
   described.growth.full_size_grams = 1_000
   expect limbs.last_too_weak(tree.Tree(described)) == 0
-  with_tool(() => { expect audited_value(described) >= 0 })
+  expect audited_value(described) >= 0
 }
 
 test "a wrong description exits with 1, and prints no plan" with scenarios {
+  expect run_on_text(young_json.replace(`"top"`, `"east"`))
+    == refusal(`branch "east" is listed twice`)
   with_tool(() => {
-    expect run_command("-", input: young_json.replace(`"top"`, `"east"`))
-      == CommandResult { exit_code: 1, stderr: "thin: branch \"east\" is listed twice\n" }
     scenarios.write_file("latin1.json", [u8(0xe9)])
-    expect run_command("latin1.json")
-      == CommandResult { exit_code: 1, stderr: "thin: the description isn't UTF-8 text\n" }
+    expect run_command("latin1.json") == refusal("the description isn't UTF-8 text")
   })
 }
 
@@ -1285,34 +1241,21 @@ test "a branch that's listed before the one that it grows from is refused" with 
     branch("tip", "north", 0.1, [3], 1, diameter_mm: 16.0),
     branch("north", "trunk", 0.5, [5, 3], 10, diameter_mm: 16.0),
   ])
-  with_tool(() => {
-    expect run_command("-", input: json.encode(described)) == CommandResult {
-      exit_code: 1,
-      stderr: "thin: branch \"tip\" grows from \"north\", which isn't listed before it\n",
-    }
-  })
-}
-
-fn expect_refusal(listed: [Grade], message: Str) {
-  described = Description { ..shaded_limb(), grades: listed }
-  with_tool(() => {
-    expect run_command("-", input: json.encode(described))
-      == CommandResult { exit_code: 1, stderr: "thin: {message}\n" }
-  })
+  expect run_on(described)
+    == refusal(`branch "tip" grows from "north", which isn't listed before it`)
 }
 
 test "a grade can't be called undersized" with scenarios {
-  expect_refusal(
-    shaded_limb().grades + [Grade { name: "Undersized", from_grams: 90, price_per_tray: 5 }],
-    `grade "Undersized" has the name that's kept for fruit below the smallest grade`,
-  )
+  var described = shaded_limb()
+  described.grades.push(Grade { name: "Undersized", from_grams: 90, price_per_tray: 5 })
+  expect run_on(described)
+    == refusal(`grade "Undersized" has the name that's kept for fruit below the smallest grade`)
 }
 
 test "of two grades with one name, the later is quoted, though it's the lighter" with scenarios {
-  expect_refusal(
-    shaded_limb().grades + [Grade { name: " 100S", from_grams: 60, price_per_tray: 5 }],
-    `grade " 100S" is listed twice`,
-  )
+  var described = shaded_limb()
+  described.grades.push(Grade { name: " 100S", from_grams: 60, price_per_tray: 5 })
+  expect run_on(described) == refusal(`grade " 100S" is listed twice`)
 }
 
 test "a grade with a blank name is numbered as it's listed, and not by weight" with scenarios {
@@ -1320,25 +1263,22 @@ test "a grade with a blank name is numbered as it's listed, and not by weight" w
     Grade { name: "100s", from_grams: 170, price_per_tray: 33 },
     Grade { name: " ", from_grams: 140, price_per_tray: 24.5 },
   ]
-  expect_refusal(listed, "grade number 2 has a blank name")
+  expect run_on(Description { ..shaded_limb(), grades: listed })
+    == refusal("grade number 2 has a blank name")
 }
 
 test "a wrong command line exits with 2" with scenarios {
   with_tool(() => {
     name = each("x", "missing.json")
-    expect run_command(name)
-      == CommandResult { exit_code: 2, stderr: "thin: \"{name}\": no such file or folder\n" }
+    expect run_command(name) == refusal("\"{name}\": no such file or folder", exit_code: 2)
     expect run_command("").exit_code == 2
     expect run_command("--help").stdout.contains("usage")
   })
 }
 
 test "a name can't send control codes to the terminal" with scenarios {
-  with_tool(() => {
-    hostile = young_json.replace("Young", `\u001b[2J`).replace(`"top"`, `"t\u001bp"`)
-    result = run_command("-", input: hostile)
-    expect result.exit_code == 0 and not result.stdout.has(27)
-  })
+  result = run_on_text(young_json.replace("Young", `\u001b[2J`).replace(`"top"`, `"t\u001bp"`))
+  expect result.exit_code == 0 and not result.stdout.has(27)
 }
 
 // Changes one byte of the example, or truncates it there.

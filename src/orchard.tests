@@ -47,6 +47,10 @@ pub fn with_spread(described: Description, size_spread: SizeSpread) -> Descripti
   Description { ..described, growth: Growth { ..described.growth, size_spread } }
 }
 
+pub fn position_of(described: Description, name: Str) -> Size {
+  described.branches.find_where(own => own.name == name) else panic("the tree has that branch")
+}
+
 // Returns the limit that a load meets by `spare_grams`, once it's rounded down to a gram.
 pub fn limit_above(load: Grams, spare_grams: Int) -> Load {
   Kilograms.units(load.units / 1_000 + spare_grams)

@@ -1,6 +1,6 @@
 // The parts of heavily cropped trees, whose scaffolds have like laterals, with a fixed count on a
 // weak tip.
-import ./orchard { fixed }
+import ./orchard { fixed, position_of }
 import ./tree { Branch, ClusterSize, Description, FixedCount, Load }
 
 pub fn strong_trunk() -> Branch {
@@ -76,7 +76,6 @@ fn threes(count: Size) -> List<ClusterSize> { List.filled(count, ClusterSize(3))
 
 // Returns the most apples that the branch with this name may keep.
 pub fn most_on(described: Description, name: Str) -> Int {
-  lateral =
-    described.branches.first_where(own => own.name == name) else panic("it has that lateral")
+  lateral = described.branches[position_of(described, name)]
   lateral.clusters.sum(size => min(size, described.max_per_cluster))
 }

@@ -1,7 +1,7 @@
 import ./examples { like_plain }
 import ./generated
 import ./grades { Grade }
-import ./orchard
+import ./orchard { fixed, limit_above, position_of }
 import ./scaffolds { laterals, scaffold, strong_trunk, tip }
 import ./tree { Branch, FixedCount }
 
@@ -22,7 +22,7 @@ test "a scaffold's own clusters may go with its laterals or with the rest" {
 test "a keep of 0 makes the same groups as any other" {
   west = [scaffold("west", 20.0, 100, clusters: 5)] + laterals("west", 2, 0.1, 5)
   east = [scaffold("east", 20.0, 100, clusters: 5)]
-  stripped = like_plain("Stripped", [strong_trunk()] + west + east + [orchard.fixed(tip(1), 0)])
+  stripped = like_plain("Stripped", [strong_trunk()] + west + east + [fixed(tip(1), 0)])
   expect groups(Tree(stripped))
     == groups(Tree(like_plain("Kept", [strong_trunk()] + west + east + [tip(1)])))
 }
@@ -37,9 +37,10 @@ test "of a million pairs of counts, the few that pay are found" {
   known = Crop.fullest(Tree(scaffolds.with_all_fixed(described, 1_000, rest)))
 
   // One more apple on the east side would be undersized, and thinning far overloads the tip.
-  from_grams = known.branches[4].clusters[0].apple
+  from_grams = known.branches[position_of(described, "east 1")].clusters[0].apple
   described.grades = [Grade { name: "only", from_grams, price_per_tray: 30 }]
-  described.branches[5].max_load_kg = orchard.limit_above(known.loads[5], 1)
+  at = position_of(described, "tip")
+  described.branches[at].max_load_kg = limit_above(known.loads[at], 1)
   sample = Tree(described)
   expect best(sample) is some(found) and found.worth(sample) >= known.worth(sample) > 0
 }
