@@ -10,6 +10,24 @@ fn kept(branches: [Branch]) -> List<Int> {
   choose(Tree(describe(branches))).best.branches.map(own => own.kept)
 }
 
+fn expect_close_to_two_counts(described: Description) {
+  best = exhaustive.best_with_two_counts(described) else panic("it was drawn around such a plan")
+  sample = Tree(described)
+  expect choose(sample).best.worth(sample) * 100 >= best * 97
+}
+
+fn expect_close_to_best(count: Size, spread: SizeSpread) {
+  var total_shortfall = 0.0
+  for described in generated.small_trees(count) {
+    sample = Tree(with_spread(described, spread))
+    shortfall = 1.0 - F64(choose(sample).best.worth(sample)) / F64(best_of_all(sample))
+    expect 0.0 <= shortfall < 0.03
+    total_shortfall += shortfall
+  }
+
+  expect total_shortfall / F64(count) < 0.003
+}
+
 test "a light crop is only thinned to the grower's maximum" {
   expect kept([branch("trunk", none, 2.0, [5, 1, 3])]) == [5]
 }
@@ -88,6 +106,15 @@ test "with a spread, apples that all average undersized are thinned for the shar
   expect chosen.worth(tree) == best_of_all(tree)
 }
 
+test "the number of trees never changes the plan" (
+  seed: u32,
+  trees: tree.TreeCount,
+  spread: SizeSpread,
+) {
+  one = with_spread(generated.varied(seed), spread)
+  expect choose(Tree(Description { ..one, trees })).best == choose(Tree(one)).best
+}
+
 test "a branch keeps its fixed count, and the rest is planned around it" {
   keep = each(0, 1, 7, 12)
   tree = Tree(describe([
@@ -148,12 +175,6 @@ test "on 30 that a plan with two counts can only just bear, none is refused or f
   expect_close_to_two_counts(generated.with_weak_tip_and_trunk(each(0..30)))
 }
 
-fn expect_close_to_two_counts(described: Description) {
-  best = exhaustive.best_with_two_counts(described) else panic("it was drawn around such a plan")
-  sample = Tree(described)
-  expect choose(sample).best.worth(sample) * 100 >= best * 97
-}
-
 // The search doesn't promise the very best plan, so this holds it to what it reaches today.
 test "on 100 small trees, the plans come close to the best of all" {
   set_time_limit(120s)
@@ -163,18 +184,6 @@ test "on 100 small trees, the plans come close to the best of all" {
 test "on 30 small trees with a spread of sizes, they come as close" {
   set_time_limit(120s)
   expect_close_to_best(30, 0.15)
-}
-
-fn expect_close_to_best(count: Size, spread: SizeSpread) {
-  var total_shortfall = 0.0
-  for described in generated.small_trees(count) {
-    sample = Tree(with_spread(described, spread))
-    shortfall = 1.0 - F64(choose(sample).best.worth(sample)) / F64(best_of_all(sample))
-    expect 0.0 <= shortfall < 0.03
-    total_shortfall += shortfall
-  }
-
-  expect total_shortfall / F64(count) < 0.003
 }
 
 // These trees are too large to search in full, so each is built around a plan that's known.
