@@ -1,32 +1,77 @@
 # thin
 
-Tells orchard workers how many young apples to pull off each branch. You describe a sample tree, and
-`thin` works out how its leaves' sugar is shared among the fruit, and searches for the thinning that
-gives the most valuable crop.
+`thin` tells orchard workers how many young apples to pull off each branch. You describe a sample
+tree. It works out how the leaves' sugar is shared among the fruit, and searches for the thinning
+that gives the most valuable crop without overloading a limb.
+
+## A small example
+This is [examples/small-tree.json](examples/small-tree.json), a trunk with two branches. Each number
+in `clusters` is the apples in one cluster.
+
+    {
+      "name": "Small tree",
+      "max_per_cluster": 2,
+      "growth": {"days_to_harvest": 100, "fruitlet_grams": 12, "full_size_grams": 260,
+                 "leaf_sugar_grams_per_m2_day": 6.5},
+      "grades": [
+        {"name": "120s", "from_grams": 140, "price_per_tray": 24.50},
+        {"name": "100s", "from_grams": 170, "price_per_tray": 33.00}
+      ],
+      "branches": [
+        {"name": "trunk", "length_m": 0.8, "diameter_mm": 50, "leaf_m2": 0, "max_load_kg": 20},
+        {"name": "north", "grows_from": "trunk", "length_m": 1.0, "diameter_mm": 16, "leaf_m2": 0.45,
+         "max_load_kg": 5, "clusters": [5, 4, 5, 3, 4, 5, 2, 4]},
+        {"name": "south", "grows_from": "trunk", "length_m": 0.9, "diameter_mm": 10, "leaf_m2": 0.25,
+         "max_load_kg": 0.8, "clusters": [4, 3, 5, 2, 3, 4]}
+      ]
+    }
+
+Build the program, and give it the file:
 
     stet build -o tmp/thin
-    tmp/thin examples/young-tree.json
+    tmp/thin examples/small-tree.json
 
-It prints the work for each branch, the expected sizes and limb loads, and the trays and value in
-each grade, for the one tree and for a block of them.
-[examples/young-tree.txt](examples/young-tree.txt) is the whole of this plan:
+It prints this report:
+
+    Thinning plan: Small tree
 
     Branch      Apples  Keep  Pull  What to do
     trunk            0     0     0  No fruit.
-    north           56    19    37  Leave 2 on each of 5 clusters. Thin the rest to 1. This does not cover its side branches.
-    north tip       25     3    22  Leave 1 on each of 3 clusters. Strip the rest.
+    north           32    10    22  Leave 2 on each of 2 clusters. Thin the rest to 1.
+    south           21     4    17  Leave 1 on each of 4 clusters. Strip the rest.
+    Whole tree      53    14    39
 
-An instruction is for the branch's own clusters. If the branch has apples, and so does any that
-grows from it, directly or through others, its row says that it doesn't cover them. That goes by the
-counts before thinning.
+    Expected at harvest
 
-Give `-` as the file to read standard input. The exit code is 1 for a mistake in the description, 2
-for a wrong command line or a file that can't be read, and 3 if the plan couldn't be written.
+    Branch    Size (g)  Grade  Load (kg)  Limit (kg)
+    trunk            -  -           2.62       20.00
+    north   175 to 188  100s        1.83        5.00
+    south          196  100s        0.79        0.80
 
-## Describing a tree
-Start from a copy of [examples/young-tree.json](examples/young-tree.json). Its figures, and the
-defaults below, are only plausible, so use your own. A field with no default is required.
-[examples/plain-tree.json](examples/plain-tree.json) is the same tree with no spread and no block.
+    Grade       Apples  Weight (kg)  Trays  Value
+    100s            14         2.62   0.15  $4.80
+    120s             0         0.00   0.00  $0.00
+    undersized       0         0.00   0.00  $0.00
+    Whole tree      14         2.62   0.15  $4.80
+
+    Thinned only to the cluster maximum and the limbs' limits, it would be worth $1.31.
+
+The first table is for the workers. Each row covers only that branch's own clusters, and says so if
+both it and its side branches start with apples. The other tables predict the harvest. Here the weak
+south branch keeps just four apples, since it can only bear 0.8 kg. Fruit below the smallest grade
+is undersized, and earns nothing.
+
+The closing line compares the plan with the **lightly thinned crop**. That's the crop if workers pull
+only the apples that they must, to meet the cluster maximum, the limbs' limits and any counts that
+you've fixed.
+
+Give `-` as the file to read standard input. The exit code is 1 if the description is refused, 2 for
+a wrong command line or a file that can't be read, and 3 if the report couldn't be written.
+
+## Describing your own tree
+Start from a copy of [examples/young-tree.json](examples/young-tree.json), a fuller tree with
+[its own report](examples/young-tree.txt). Its figures and the defaults below are only plausible, so
+use your own. A field with no default is required.
 
 | Field | Meaning | Default |
 |-|-|-|
@@ -58,149 +103,100 @@ defaults below, are only plausible, so use your own. A field with no default is 
 | `clusters` | the number of apples in each of its own clusters | `[]` |
 | `keep` | the apples to keep on its own clusters, without its side branches: a whole number from 0 up | the plan chooses |
 
-## Fixing a branch's count
-Give a branch a `keep` to settle it yourself, such as 0 to strip a young leader. It keeps that many,
-spread evenly, even if another count would earn more, and the other branches are planned around it.
-The lightly thinned crop has the fixed counts too, and the line on it says so.
+**To settle a branch's count yourself,** give it a `keep`, such as 0 to strip a young leader. The
+other branches are planned around it. Thinning them makes its apples heavier, so some may be left
+crowded to hold it within its limit. A `keep` never overrules a limit. It's refused if it's more
+than the branch has or `max_per_cluster` allows, or if no thinning is found in which the limbs can
+bear it. The message names the branch or the overloaded limb.
 
-A `keep` doesn't overrule the limits. It's refused, naming the branch, if it's more than the branch
-starts with or than `max_per_cluster` allows. Fixed counts are also refused if no thinning is found
-in which the limbs can bear them. The message names the last listed limb that's over its
-`max_load_kg` even with only fixed apples on it and its side branches, while every other branch
-keeps all that it may. If there's no such limb, it names one that was still overloaded.
+**To allow for apples of different sizes,** give a `size_spread`. Each apple's weight then follows a
+normal curve around its average, which is cut off at three standard deviations and may pass
+`full_size_grams`. Each grade gets its share of the apple, so the grades' table has parts of apples,
+while the branches' table shows averages.
 
-Thinning one branch makes the apples on the others heavier, so the plan may leave some branches
-crowded to keep a fixed one within its limit.
+With a spread, it's a limb's **heavy load** that's kept within its limit. That's its load, plus 2 ×
+`size_spread` × the square root of the sum of its apples' squared weights, side branches included.
+By chance, a limb still passes its heavy load about one time in 45. A better season would make all
+the apples heavier together, so lower `max_load_kg` to allow for that.
 
-## Sizes, heavy loads and the block
-An apple's predicted weight is an average. With a `size_spread`, its real weight follows a normal
-curve that's cut off three standard deviations each side, and may pass `full_size_grams`. Each grade
-gets the share of the apple that's in its range, and pays for that share's own weight. So the
-grades' table has parts of apples, and a branch that averages undersized can still earn. The
-branches' Size, Grade and Load show the averages.
-
-It's then a limb's **heavy load** that's kept within its limit. That's its load, plus 2 ×
-`size_spread` × the square root of the sum of the squared average weights of every apple on it or
-beyond it. The heavy load allows for chance among apples, and not for a better season, which would
-make them all heavier together. To allow for that, lower `max_load_kg`. Even by chance, a limb
-passes its heavy load about one time in 45.
-
-With `trees`, the report ends with the block's full trays in each grade, and their value. They're
-the one tree's unrounded trays times `trees`, rounded down.
+**To forecast a whole block,** give `trees`. The report then ends with the full trays in each grade,
+and their value.
 
 ## How it decides
 Each branch is a pool of sap. Leaves fill it, fruit drain it, and sugar flows through the wood from
-fuller pools to emptier ones. The steady levels set each apple's weight (src/sugar.stet).
+fuller pools to emptier ones. The steady levels set each apple's weight (src/sugar.stet). A branch's
+apples are always spread evenly, with no doubles until every cluster has a single.
 
-The search (src/plan.stet) pulls the smallest apple again and again, and takes the best crop on the
-way. Then it tries changing several branches at once, from that crop and from some that are crowded
-onto a few branches, which can pay if large fruit is marked down. Last, it tries every count on each
-branch. It never changes a fixed count.
+The search starts from the lightly thinned crop (src/lightly_thinned.stet), and tries many small
+changes to the counts (src/small_changes.stet). If there's a `keep`, a second search tries one count
+near the fixed branch and another on the rest (src/two_counts.stet). The better plan is printed
+(src/plan.stet). The same description always gets the same plan.
 
-A tree with a `keep` gets a second search (src/two_counts.stet). For each limb that carries a fixed
-branch, it tries one count on that limb's branches with another on all the rest. If one of those
-plans is better, or is the only way found to bear the fixed counts, the search goes on from there.
+### How far it can miss
+The plan isn't always the best one, and the report gives no warning when it falls short.
+- In the tests, it's within 3% of the best evenly spread plan on 190 small trees. It's at most 3%
+  behind a good plan that's known on 110 larger ones.
+- With a `keep` on a weak limb of a heavy crop, other searches beat 103 of 990 plans by over 3%, and
+  eight earned less than half as much. **Five crops were called worthless, though they could earn $1
+  to $9.** With two such limbs, the worst of 150 plans earned 36% as much.
+- With no `keep`, a plan has earned only 45% as much as another, on a tree with weak limbs and a
+  lower price for oversized fruit. Where prices rose with size, none of 632 was over 1.1% behind.
+- Spreading a branch's apples unevenly can earn more. On one small tree with a lower price for
+  oversized fruit, it would earn over three times as much.
+- Fixed counts may be refused though the tree could bear them. That's likeliest on a large tree with
+  many limbs within grams of their limits. It happens on none of the tests' 2,030 tight trees.
 
-A tree always gets the same plan. One of 100 branches takes about a second, or two or three with a
-heavy crop, and one of 3,000 a minute or two. Weak limbs can make that a few times as long: 100
-heavily cropped branches, all close to their limits, have taken 26 s. A spread can make it nearly
-three times as long: a tree of 1,000 branches took 13 s without one, and 33 s with one. The second
-search usually adds less than half, but can more than double the time.
+### How long it takes
+A tree of 100 branches takes one to three seconds, and one of 3,000 a minute or two. A spread, a
+`keep` or weak limbs can each make that a few times as long. With 100 heavily cropped branches and
+every limb close to its limit, it has taken 26 seconds.
 
-## What's proved, and what's tested
-The proofs cover every run that ends in a plan. They don't show that a run never panics, or that the
-plan is the most valuable one. Every weight below is a prediction, so the real harvest can differ.
+## What's proved, and what's only tested
+The proofs cover every run that ends in a plan. They don't show that the program never crashes, or
+that the plan is the best. Every weight is a prediction, so the real harvest can differ.
 
-**Proved of the tree,** once its JSON has been read:
-- It has the figures that were described, and each branch is linked to the one that it names.
-- Each grade has a name of its own, which isn't blank or "undersized". An invisible character
-  counts as part of a name, so two names can still look alike (see NOTES.md).
-- No `keep` is more than its branch's clusters can hold, within the grower's maximum.
-- It's accepted if its grades and each `keep` meet those rules, no two grades start at the same
-  weight, and its branches have names of their own and form one tree, listed from the trunk out.
-- The search finds a plan for any accepted tree that has no `keep` above 0. When it gives up, the
-  limb that it names carries such a `keep`. If any limbs are over their limits with only fixed
-  apples on them, while the rest of the tree keeps all that it may, it's the last listed of those.
-  That it's right to give up is only tested, and so is putting that limb's name in the message.
+**These are proved:**
+- On every branch, the apples kept and pulled add up exactly to the starting count. A branch with a
+  `keep` keeps exactly that many.
+- No cluster keeps more than the grower's maximum, or more than it has, and a branch's apples are
+  spread evenly.
+- No limb's predicted load or heavy load is over its limit, counting its side branches.
+- Each apple's weight is the one that the growth model gives for this very plan.
+- Fruit is paid by weight at its grade's price. Undersized fruit earns nothing and fills no trays.
+  Before rounding, the grades and the undersized fruit add up exactly to the whole crop.
+- The plan is the lightly thinned crop, or is worth more. That crop meets the same limits and fixed
+  counts, and none of its other branches has room for one more apple.
+- No other count on any one branch without a `keep` would earn more within the limits.
+- A worker who follows an instruction's numbers leaves the planned singles, doubles and so on,
+  whichever clusters they choose. Its note on side branches appears exactly when it should.
+- The rows' counts, loads, limits, weights, trays and values are the plan's, to the nearest
+  hundredth. The block has just the trays that its trees fill completely.
+- Once the JSON is read, the tree has the figures and the links that were described, and each grade
+  has a name of its own. A description that meets the rules on names, grades, links and `keep` is
+  accepted for planning.
+- The search ends, and always finds a plan if no `keep` is above 0. If it gives up, it blames a limb
+  that carries fixed apples. If some limbs are too weak for those apples alone, it blames the last
+  listed of them. NOTES.md gives the exact rule.
+- The report is written from the plan that was chosen for the tree that was read. If the exit code
+  is then 0, all of it was printed.
 
-**Proved of the chosen plan:**
-- On every branch, the apples kept and pulled add up exactly to the starting count.
-- A branch with a `keep` keeps exactly that many apples, and its row's Keep cell says so.
-- No cluster keeps more than the grower's maximum, or more apples than it has.
-- The spread is even: no cluster keeps two more than another, unless that one keeps all that it has.
-- Each apple's weight is the one that the model gives for this plan's counts on the whole tree. That
-  the model computes the right weight is only tested.
-- Each limb's heavy load, from all the apples on it and beyond it, is within that limb's limit, with
-  no rounding. So is their predicted weight.
-- An apple is valued by its shares. Each is paid by weight at its grade's price, and the undersized
-  one earns nothing. No grade gets any of an apple that's over three standard deviations short of
-  it. With no spread, all of an apple is in the largest grade that it reaches, or is undersized.
-- The plan is either the lightly thinned crop that the report compares it with, or is worth more.
-  That crop has the fixed counts, every heavy load in it is within its limit, and no branch without
-  a `keep` has room for one more apple.
-- Changing the count on just one branch that has no `keep` can't earn more within the limits.
-  Changing several at once can earn much more (see below), and so can an uneven spread (NOTES.md).
-- The search ends.
+**These are only tested:**
+- The growth model's weights match a second solver's to the milligram, and three cases that were
+  worked out by hand. They haven't been compared with a real harvest.
+- The fruit gets no more sugar than the leaves supply, apart from rounding.
+- The grades' shares follow the normal curve.
+- The number of trees never changes the plan.
+- The lightly thinned crop loses its smallest apples first, unless that overloads a limb with fixed
+  ones.
+- The search comes as close to the best plan, and refuses as seldom, as is said above.
+- The JSON is read with the right defaults and ranges, names are matched however they're typed, and
+  each refusal has the right words.
+- The report's wording, its Size and Grade columns and its line on the lightly thinned crop are
+  right, and so is the way that its rows are put together. A simulated worker follows the printed
+  words, and every cell is worked out again from what's left.
 
-**Proved of the report's rows,** though putting them together into the report is only tested:
-- Each branch's instruction can be obeyed. Whichever clusters the worker chooses, it leaves the
-  planned number of apples, and the planned numbers of singles, doubles and so on. This is proved of
-  the kind of instruction and its numbers. Putting those into English is only tested.
-- An instruction is followed by "This does not cover its side branches." exactly when the branch
-  starts with apples, and so does some branch beyond it.
-- Each grade's row counts just that grade's share of each apple. Before rounding, those rows and the
-  undersized one add up exactly to the whole tree's apples, weight and value. No share is negative.
-- Undersized fruit fills no trays.
-- The block has as many trays in a grade as its trees would fill completely, if each bore the one
-  tree's predicted weight in that grade. Value is those trays times the price, and "Whole block" is
-  the exact sum of the rows.
-- The cells for apples, keep, pull, load, heavy load, limit, weight, trays and value show the plan's
-  numbers, in the right row, and to the nearest hundredth if they're rounded. A branch's row has a
-  heavy load just when there's a spread.
+Every run also checks that the sugar levels settle, and that no apple shrinks or passes full size on
+average. If not, the program stops and prints no plan.
 
-**Proved of the command:** the code that writes the report is given the tree that was read, and the
-plan that was chosen for it. If the command then exits with 0, it has printed the whole report.
-
-**Only tested:**
-- The model's weights. On generated trees in which every figure varies, they match a second solver's
-  to the milligram (src/model.tests), and three cases match figures that were worked out by hand.
-  They haven't been compared with a real harvest.
-- That the shares follow the normal curve. The share below a weight matches a second calculation's,
-  to a millionth of an apple and a milligram (src/sizes.tests), and two match figures from printed
-  tables.
-- That `trees` never changes the plan.
-- That the fruit gets no more sugar than the sunlit leaves supply, allowing half a milligram an
-  apple for rounding. The tests include starving trees, whose fruit takes 99% of it or more.
-- Reading the JSON, its defaults and ranges, which spellings of a name count as the same or as
-  blank, and the messages for mistakes.
-- The instructions' wording, the Size and Grade columns of the branches' table, the headings, the
-  line on the lightly thinned crop, and joining the rows into one report, with the block for the
-  given number of trees. On generated trees, a simulated worker follows the printed words, and every
-  cell is worked out again from what that leaves (src/audit.tests).
-- That the lightly thinned crop is found by pulling the smallest apples first, unless that makes
-  fixed ones too heavy for their limb. Pulling larger ones could meet the limits with fewer pulls.
-- That fixed counts are only refused as too heavy when no thinning can bear them. That search may
-  miss one. It missed none on 2,000 small trees with limits that can only just be met, or on 30
-  heavy crops that a plan with two counts can only just bear. On small generated trees it agrees
-  with an exhaustive search. It's likelier to miss on a large tree with many limbs within grams of
-  their limits, if that needs more than two different counts.
-- How near the search comes to the best evenly spread plan. In the tests, it's within 3% of an
-  exhaustive search on 190 small trees: 100 plain ones, 30 with a spread, and 60 with fixed counts
-  and tight limits. On the first two kinds, it's within 0.3% on average. On 40 larger trees with a
-  markdown, it's at most 3% behind a known plan. On 70 heavy crops with a `keep` on a weak tip, it's
-  at most 3% behind the best plan that has one count on the tip's scaffold and another on the rest.
-
-**How far the search has been seen to miss.** It can fall well short, with no warning.
-- On 990 generated heavy crops with a `keep` on a weak tip, of up to 101 branches, none was refused,
-  and no plan was behind the best that has two counts.
-- But other searches, chiefly one that gave each scaffold a count of its own, beat 103 of those
-  plans by over 3%, and 57 by over 10%. Eight earned less than half as much, and **five were called
-  worthless though they could earn $1 to $9.** On those eight, no plan with two counts earned
-  anything.
-- With weak tips on two scaffolds, 12 of 150 plans were over 3% behind those searches, and the worst
-  earned 36% as much.
-- With no `keep`, a plan can earn about half as much, if there are weak limbs and a markdown for
-  oversized fruit (see NOTES.md).
-
-**Checked on every run:** that the sugar levels settle, and that no apple shrinks or passes full
-size. Otherwise the program stops, and prints no plan.
+To check all this, run `stet prove --thorough` and `stet test --thorough --scripts`.
+[NOTES.md](NOTES.md) has the finer rules.

@@ -3,10 +3,15 @@ import json
 import ./audit
 import ./tree { Branch, Description, MaxPerCluster }
 
+const readme: Str = embed "../README.md"
+
+const small_json: Str = embed "../examples/small-tree.json"
+const small_plan: Str = embed "../examples/small-tree.txt"
+
 pub const young_json: Str = embed "../examples/young-tree.json"
 pub const young_plan: Str = embed "../examples/young-tree.txt"
 
-// The same tree, with no spread of sizes and no block.
+// The young tree, with no spread of sizes and no block.
 pub const plain_json: Str = embed "../examples/plain-tree.json"
 pub const plain_plan: Str = embed "../examples/plain-tree.txt"
 
@@ -39,6 +44,14 @@ pub fn like_plain(
 }
 
 test "the examples' plans stand up to an audit" {
+  expect audit.check(json.decode<Description>(small_json), small_plan).is_borne
   expect audit.check(plain(), plain_plan).is_borne
   expect audit.check(young(), young_plan).is_borne
+}
+
+test "README.md shows the whole of the small example, and of its plan" {
+  lines = each(small_json, small_plan).lines()
+  expect readme.contains(
+    lines.map(line => if line.is_empty() { "" } else { "    {line}" }).join("\n")
+  )
 }

@@ -19,7 +19,7 @@ expect_text() {
 }
 
 examples=$(dirname "$0")/../examples
-for name in plain-tree young-tree; do
+for name in small-tree plain-tree young-tree; do
   cp "$examples/$name.json" tree.json
   expect_exit 0 "$PROGRAM" tree.json
   diff "$examples/$name.txt" out
