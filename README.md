@@ -61,9 +61,9 @@ both it and its side branches start with apples. The other tables predict the ha
 south branch keeps just four apples, since it can only bear 0.8 kg. Fruit below the smallest grade
 is undersized, and earns nothing.
 
-The closing line compares the plan with the **lightly thinned crop**. That's the crop if workers pull
-only the apples that they must, to meet the cluster maximum, the limbs' limits and any counts that
-you've fixed.
+The closing line compares the plan with the **lightly thinned crop**. That's the crop if workers
+pull only the apples that they must, to meet the cluster maximum, the limbs' limits and any counts
+that you've fixed.
 
 Give `-` as the file to read standard input. The exit code is 1 if the description is refused, 2 for
 a wrong command line or a file that can't be read, and 3 if the report couldn't be written.

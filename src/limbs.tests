@@ -1,7 +1,7 @@
 import ./generated { DrawnTree, any_thinning, varied }
 import ./orchard { branch, describe, fixed, with_spread }
 import ./sizes { SizeSpread }
-import ./tree { Branch, Load }
+import ./tree { Branch }
 
 fn kept_once_lightened(branches: [Branch], spread: SizeSpread = 0) -> List<Int> {
   tree = Tree(with_spread(describe(branches), spread))

@@ -3,7 +3,7 @@ import ./generated
 import ./grades { Grade }
 import ./orchard { fixed, limit_above, position_of }
 import ./scaffolds { laterals, scaffold, strong_trunk, tip }
-import ./tree { Branch, FixedCount }
+import ./tree { FixedCount }
 
 test "a tree with no keep isn't searched" (seed: u32) {
   expect best(Tree(generated.varied(seed))) is none
